@@ -114,3 +114,27 @@ pub spec fn Row.is_on_course(self, hinges: [Size]) -> Bool {
     }
   }
 }
+
+// A row has a gap exactly when one of its tiles is still on paper. So no tile is ever left without
+// room, and no gap without a tile.
+pub proof fn gaps_match_loose_tiles(row: Row) {
+  claim row.is_full() == row.is_all_laid()
+
+  if row.is_full() {
+    pigeonhole(range_list(0, row.tiles.size), column => column, row.tiles.map(column_key))
+  } else if row.is_all_laid() {
+    pigeonhole_in_range(row.tiles, column_key, 0, row.tiles.size)
+  }
+}
+
+pub spec fn Row.is_full(self) -> Bool {
+  every column in 0..@tiles.size { not @is_free(column) }
+}
+
+pub spec fn Row.is_all_laid(self) -> Bool {
+  every tile in @tiles { tile.sheet() is none }
+}
+
+spec fn column_key(tile: Tile) -> Int {
+  if tile.place is :wall(column) { column } else { -1 }
+}

@@ -1,0 +1,69 @@
+// What a player can count on, stated from their side. Nothing here runs, and all of it is proved.
+import ./mosaic { Design, Mosaic, Stencil }
+import ./row { gaps_match_loose_tiles }
+
+// A tile that sticks is as far in front of the hinge as it was behind it, in the same row.
+pub proof fn flips_mirror(before: Mosaic, sheet: Size, hinge: Size, row: Size, tile: Size) {
+  require hinge < before.columns and row < before.rows.size and tile < before.columns
+
+  spec after = before.flipped(sheet, hinge)
+  claim if before.rows[row].tiles[tile].place is :paper(_, depth)
+      and after.rows[row].tiles[tile].place is :wall(column) {
+    (column - hinge).floor_mod(before.columns) == depth
+  }
+}
+
+// Once a tile is in the wall, no flip moves it or changes its color, however wrong that is.
+pub proof fn laid_tiles_stay(before: Mosaic, sheet: Size, hinge: Size) {
+  require hinge < before.columns
+
+  spec after = before.flipped(sheet, hinge)
+  claim every index, row in before.rows {
+    every i, tile in row.tiles {
+      if tile.place is :wall(_) { after.rows[index].tiles[i] == tile }
+    }
+  }
+}
+
+// However badly the game has gone, the sheets run out exactly when the last gap is filled.
+pub proof fn ends_when_full(mosaic: Mosaic) {
+  claim (mosaic.top_sheet() is none) == every row in mosaic.rows { row.is_full() }
+
+  prove every row in mosaic.rows { row.is_full() == row.is_all_laid() } by {
+    gaps_match_loose_tiles(row)
+  }
+}
+
+// Whatever the design and the stencils, flipping each sheet once where it was cut gives the design.
+pub proof fn perfect_is_possible(design: Design, stencils: [Stencil]) {
+  spec start = Mosaic.cut(design, stencils)
+  spec end = played_well(start, start.homes.size)
+  claim every index, colors in design.rows {
+    every column, color in colors {
+      end.rows[index].tiles[column].place == :wall(column)
+        and end.rows[index].tiles[column].color == color
+    }
+  }
+
+  stays_on_course(design, start, start.homes.size)
+}
+
+// The mosaic after each of its first sheets has been flipped at the hinge that it was cut at.
+spec fn played_well(start: Mosaic, sheets: Size) -> Mosaic {
+  require sheets <= start.homes.size
+  claim result.columns == start.columns
+    and result.homes == start.homes
+    and result.rows.size == start.rows.size
+
+  if sheets == 0 { return start }
+  played_well(start, sheets - 1).flipped(sheets - 1, start.homes[sheets - 1])
+}
+
+proof fn stays_on_course(design: Design, start: Mosaic, sheets: Size) {
+  require sheets <= start.homes.size and start.has_design(design) and start.is_on_course()
+
+  spec now = played_well(start, sheets)
+  claim now.has_design(design) and now.is_on_course() and now.has_laid_sheets_before(sheets)
+
+  if sheets > 0 { stays_on_course(design, start, sheets - 1) }
+}
