@@ -1,0 +1,51 @@
+import ./row { Tile }
+
+fn all_tiles(mosaic: Mosaic) -> List<Tile> { mosaic.rows.flat_map(row => row.tiles) }
+
+// The depths of a sheet's tiles, row by row.
+fn outline(mosaic: Mosaic, sheet: Int) -> List<List<Int>> {
+  mosaic.rows.map(row => row.tiles.filter_map(tile => depth_on(tile, sheet)).sorted())
+}
+
+fn depth_on(tile: Tile, sheet: Int) -> Int? {
+  if tile.place is :paper(owner, depth) and owner == sheet { depth } else { none }
+}
+
+test "every wall starts about half finished, with tiles on every sheet" (level: Level, seed: Int) {
+  tiles = all_tiles(deal(level, seed))
+  expect 40 <= 100 * tiles.count(tile => tile.sheet() is none) / tiles.size <= 60
+  for sheet in 0..level.sheets { expect tiles.count(tile => tile.sheet() == sheet) >= 20 }
+}
+
+test "every wall can be made perfect with one flip for each sheet" (level: Level, seed: Int) {
+  var mosaic = deal(level, seed)
+  for sheet in 0..level.sheets {
+    expect mosaic.top_sheet() == sheet
+    mosaic = mosaic.flipped(sheet, mosaic.homes[sheet])
+  }
+
+  expect mosaic.rows == Mosaic.cut(designs.design(level), []).rows
+}
+
+test "the first gap is never less than two seconds away" (level: Level, seed: Int) {
+  expect F64(deal(level, seed).homes[0]) / level.pace >= 2.0
+}
+
+test "sheets have blank paper in front only on walls that have a margin" (level: Level, seed: Int) {
+  mosaic = deal(level, seed)
+  for sheet in 0..level.sheets {
+    blank = outline(mosaic, sheet).map(depths => depths[0]).min() else panic("no rows")
+    expect blank <= level.margin and (blank > 0) == (level.margin > 0)
+  }
+}
+
+test "each sheet in Athens has a twin that's its mirror image" (seed: Int) {
+  mosaic = deal(:athens, seed)
+  outlines = List.filled_by(6, sheet => outline(mosaic, sheet))
+  for shape in outlines {
+    twin = shape.map(depths => depths.map(depth => 6 - depth).sorted())
+    expect twin != shape and outlines.has(twin)
+  }
+}
+
+expect deal(:ostia, 1) != deal(:ostia, 2)
