@@ -19,24 +19,24 @@ pub fn design(level: Level) -> Design {
 fn motif(level: Level) -> Str {
   match level {
     :ostia => """
-      ..bbb.
-      .bb...
-      bbbb..
-      tttttt
+      ...bbb..
+      ..bb.b..
+      .bbt....
+      bbttttbb
       """
     :knossos => """
-      rr.bby
-      yrr.bb
-      byrr.b
-      yrr.bb
-      rr.bby
+      rrr..bbb..
+      .rrr..bbb.
+      ..rrr..bbb
+      .rrr..bbb.
+      rrr..bbb..
       """
     :athens => """
-      kkkkko
-      koooko
-      kokkko
-      kokooo
-      kokkkk
+      oooook
+      okkkok
+      okoook
+      okokkk
+      okoooo
       """
     :pompeii => """
       .ggg..ppp.
@@ -46,24 +46,24 @@ fn motif(level: Level) -> Str {
       .rrr..ggg.
       """
     :carthage => """
-      bbbbooobtb
-      oybooooobb
-      boyyyyk.ob
-      oyb.....bb
-      bbbb...bbb
+      bbbbboobbb
+      obbyyyyybb
+      ooyyyykyyb
+      obb.....bb
+      bbbbbobbbb
       """
     :ravenna => """
-      bbybbbbbb.
-      byyybb.bbb
+      bbybbbbbbb
+      bbybbbb.bb
       yy.yybbbbb
-      byyybbbtbb
+      bbybbbbbtb
       bbybbbbbbb
       """
     :alexandria => """
       b..b..b..r..
-      bt.b.tb.rrr.
-      .btbtb..ryr.
-      ..byb....g..
+      bb.b.bb.rrr.
+      .bbbbb..rrr.
+      ..bbb....g..
       ...g....gg..
       gggggggggggg
       """
