@@ -1,15 +1,20 @@
-// Draws what's in the wall: the mortar, the rims and the border between them.
+// Draws what's in the wall: the mortar, the emblem, two rims and the border between them.
 import ./border { Border, Cell }
 import ./colors { Color }
+import ./emblems { emblem }
+import ./levels { Level }
 import ./ring { inner_radius, outer_radius, polygon, scaled, wedge }
 import ./stones { Stone, Stones }
 
 const rim_width = 17.0
 
-pub view Roundel(border: Border, ...svg) {
+pub view Roundel(level: Level, border: Border, ...svg) {
   <svg viewBox="-500 -500 1000 1000" ...>
     <circle class="frame" r="488"/>
     <circle class="mortar" r="477"/>
+    <Stones stones={emblem(level)}/>
+    // More mortar trims the emblem's square stones to a circle.
+    <circle class="trim" r={inner_radius + 2.0} stroke-width={2.0 * rim_width + 6.0}/>
     <Stones stones={rim(outer_radius + rim_width, 132) + rim(inner_radius, 76)}/>
     <Sketch border={border}/>
     <Stones class="laid" stones={border.cells.filter_map(cell => stone_in(border, cell))}/>
