@@ -19,3 +19,10 @@ pub fn border_of(mosaic: Mosaic) -> Border {
 
   Border { ring: Ring { columns: mosaic.columns, rows: mosaic.rows.size }, cells }
 }
+
+// Any tile of the design's color is right, wherever it was cut from.
+pub fn Cell.is_wrong(self) -> Bool { @laid is some(color) and color != @wanted }
+
+pub fn Border.wrong_count(self) -> Int { @cells.count(cell => cell.is_wrong()) }
+
+pub fn Border.gap_count(self) -> Int { @cells.count(cell => cell.laid is none) }
