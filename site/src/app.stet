@@ -1,18 +1,30 @@
-import ./border { border_of }
-import ./cutter
-import ./roundel { Roundel }
-
-var mosaic = cutter.deal(:ostia, Random.below(1_000_000))
+// A game of flipping sheets of tiles into a mosaic's border. This file lays out the page.
+import ./controls { Controls }
+import ./game
+import ./stage { Stage }
 
 view Page() {
-  <main>
-    <h1>"Flip the Mosaic"</h1>
-    <Roundel
-      class="wall"
-      level={:ostia}
-      border={border_of(@mosaic)}
-      role="img"
-      aria-label="The border"
-    />
+  <main on.keydown={press_key(event)}>
+    <header><h1>"Flip the Mosaic"</h1></header>
+    <Stage/>
+    <div class="panel">
+      <hgroup>
+        <h2>{game.level.title}</h2>
+        <p>{game.level.pattern}</p>
+      </hgroup>
+      <Controls/>
+    </div>
   </main>
+}
+
+// During play, Space flips whichever button has the focus. Enter still works that button.
+fn press_key(event: KeyEvent) {
+  if event.ctrl or event.alt or event.meta { return }
+  match event.key {
+    " " | "Enter" if event.repeat => {}
+    " " if game.phase == :playing or event.target_is_self => game.press()
+    else => return
+  }
+
+  event.prevent_default()
 }

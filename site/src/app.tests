@@ -1,5 +1,6 @@
-import test_tabs { open_tab }
+import test_tabs { css, open_tab, role, wait }
 import ./eyes { grid, ostia_design, shapes_in }
+import ./player { flip_at, position, reflected, right_hinge, tally }
 
 with test_tabs
 
@@ -9,4 +10,76 @@ test "the tiles in the wall and the dabs in its gaps make up the design" {
   dabs = shapes_in(tab, ".wall .sketch")
   expect (laid.size, dabs.size) == (84, 108)
   expect grid(laid + dabs) == ostia_design()
+}
+
+test "the sheet waits for Start, and then slides at the wall's pace" {
+  tab = open_tab("/")
+  wait(1s)
+  expect position(tab) == 0.0
+  tab.click("Start")
+  wait(2s)
+  expect 5.8 < position(tab) < 6.2
+}
+
+test "a flip at the right moment leaves the whole sheet in the wall" {
+  tab = open_tab("/")
+  tab.press("space")
+  flip_at(tab, right_hinge(tab))
+  expect tally(tab) == [81, 0, 1]
+  expect tab.texts(role(:status)) == ["27 tiles stuck, none wrong."]
+  expect shapes_in(tab, ".sheet").size == 27
+}
+
+test "a mistimed flip lands mirrored, and the tiles that find no room ride back" {
+  tab = open_tab("/")
+  sheet = shapes_in(tab, ".sheet")
+  before = shapes_in(tab, ".wall .laid")
+  hinge = right_hinge(tab) + each(-1, 2)
+  tab.click("Start")
+  flip_at(tab, hinge)
+
+  gaps = grid(before)
+  stuck = reflected(sheet, hinge).filter(tile => gaps[tile.row][tile.column] == '_')
+  wrong = stuck.count(tile => Char(ostia_design()[tile.row][tile.column]) != tile.letter)
+  expect grid(shapes_in(tab, ".wall .laid")) == grid(before + stuck)
+  expect grid(shapes_in(tab, ".sheet") + reflected(stuck, hinge)) == grid(sheet)
+  expect wrong > 0 and tally(tab) == [108 - stuck.size, wrong, 1]
+  expect tab.is_visible("{stuck.size} tiles stuck, {wrong} wrong. {27 - stuck.size} ride back.")
+}
+
+test "the wall, the button, Space and Enter each flip once" {
+  tab = open_tab("/")
+  tab.click("Start")
+  wait(1s)
+  match each(0..5) {
+    0 => tab.click(css(".stage"))
+    1 => tab.click("Flip")
+    2 => tab.double_click("Flip")
+    3 => tab.press("space")
+    else => tab.press("enter")
+  }
+
+  wait(3s)
+  expect tally(tab)[2] == 1
+}
+
+test "a double click on Start doesn't flip" {
+  tab = open_tab("/")
+  tab.double_click("Start")
+  wait(2s)
+  expect position(tab) > 5.0 and tally(tab) == [108, 0, 0]
+}
+
+test "a key that's held down flips only once" {
+  tab = open_tab("/")
+  key = each("space", "enter")
+  tab.click("Start")
+  wait(1s)
+  tab.key_down(key)
+  wait(1s)
+  tab.key_repeat(key)
+  wait(1s)
+  tab.key_up(key)
+  wait(1s)
+  expect tally(tab)[2] == 1
 }

@@ -15,3 +15,15 @@ pub table Level | title: Str   | pattern: Str    | sheets: Size | pace: F64 | ga
   alexandria    | "Alexandria" | "Lotus"         | 8            | 6.0       | :shared    | 1
   antioch       | "Antioch"    | "Rainbow cable" | 8            | 7.0       | :twinned   | 3
 }
+
+// What to look out for, which is shown until the first flip.
+pub table advice(level: Level) -> Str {
+  :ostia      => "The sheet turns over its pink edge, like a page. Flip just as that edge reaches the gap that's the sheet's mirror image."
+  :knossos    => "The chevrons on the paper point backward. Whatever rides nearest the pink edge lands nearest it too."
+  :athens     => "The gaps come in mirror pairs. The one that looks just like your sheet is the wrong one."
+  :pompeii    => "These sheets have blank paper in front. Flip one column early for each blank column."
+  :carthage   => "Two sheets share each gap. Match the dabs of paint to see which half is yours."
+  :ravenna    => "Mirror pairs and blank paper together. Let the stars guide you."
+  :alexandria => "Smaller tiles, shared gaps, and one blank column in front of every sheet."
+  :antioch    => "The fastest wall, with mirror pairs and up to three blank columns. Take an extra pass if you need one."
+}

@@ -1,0 +1,42 @@
+// These need a real browser, since they measure where things are on the screen.
+import test_tabs { BrowserTab, css, open_tab, wait }
+
+with test_tabs
+
+// An element's left, top, right and bottom, in the picture's units from the center of the wall.
+fn bounds(tab: BrowserTab, selector: Str) -> (F64, F64, F64, F64) {
+  wall = tab.bounding_box(css(".wall"))
+  box = tab.bounding_box(css(selector))
+  scale = 1000.0 / wall.width
+  (left, top) = ((box.x - wall.x) * scale - 500.0, (box.y - wall.y) * scale - 500.0)
+  (left, top, left + box.width * scale, top + box.height * scale)
+}
+
+test "a quarter of the way around, a flip reflects the paper from above the center to below it" {
+  tab = open_tab("/")
+  tab.set_frame_rate(20)
+  tab.click("Start")
+  wait(4s)
+  tab.press("space")
+  wait(300ms)
+  (left, top, right, bottom) = bounds(tab, ".sheet .paper.back")
+
+  // The paper reaches from radius 242 to 480, and is 70.4 degrees wide.
+  expect top.abs() < 4.0 and (right - 480.0).abs() < 4.0
+  expect (left - 81.0).abs() < 4.0 and (bottom - 452.0).abs() < 4.0
+}
+
+test "the wall and the button fit the window together, even while the sheet is turned" {
+  tab = open_tab("/")
+  (width, height) = each((360, 700), (844, 390), (1280, 720))
+  tab.resize(width, height)
+  tab.set_frame_rate(10)
+  tab.click("Start")
+  wait(2s)
+  expect not tab.overflows_horizontally(css("html"))
+  for part in [css(".wall"), "Flip"] {
+    box = tab.bounding_box(part)
+    expect box.x >= 0.0 and box.x + box.width <= F64(width)
+    expect box.y >= 0.0 and box.y + box.height <= F64(height)
+  }
+}

@@ -1,0 +1,49 @@
+// Plays the game in a tab, knowing only what's drawn there.
+import test_tabs { BrowserTab, css, wait }
+import ./eyes { Seen, number, shapes_in }
+
+// How many columns the sheet's leading edge has traveled.
+pub fn position(tab: BrowserTab, rows: Int = 4) -> F64 {
+  turns = tab.attribute(css(".carriage"), "data-turns") else panic("there's no sheet")
+  number(turns) * F64(12 * rows)
+}
+
+// Where the sheet's tiles would be if they were reflected in this hinge. The sheet is drawn with
+// its edge at the top, so the last column's reflection is the first.
+pub fn reflected(sheet: [Seen], hinge: Int, rows: Int = 4) -> List<Seen> {
+  sheet.map(tile => Seen { ..tile, column: (hinge - 1 - tile.column).floor_mod(12 * rows) })
+}
+
+// The hinge at which each of the sheet's tiles would land on a dab of its own color.
+pub fn right_hinge(tab: BrowserTab, rows: Int = 4) -> Int {
+  sheet = shapes_in(tab, ".sheet", rows: rows)
+  dabs = shapes_in(tab, ".wall .sketch", rows: rows)
+  for hinge in 0..12 * rows {
+    if reflected(sheet, hinge, rows: rows).all(tile => dabs.has(tile)) { return hinge }
+  }
+
+  panic("the sheet fits nowhere")
+}
+
+pub fn slide_to(tab: BrowserTab, hinge: Int, rows: Int = 4) {
+  columns = F64(12 * rows)
+  for _ in 0..1000 {
+    turns = (F64(hinge) + 0.3 - position(tab, rows: rows)) / columns
+    ahead = (turns - turns.floor()) * columns
+    if ahead < 0.6 { return }
+    wait(if ahead > 5.0 { 500ms } else { 50ms })
+  }
+
+  panic("the sheet never got there")
+}
+
+pub fn flip_at(tab: BrowserTab, hinge: Int, rows: Int = 4) {
+  slide_to(tab, hinge, rows: rows)
+  tab.press("space")
+  wait(1s)
+}
+
+// The tiles on paper, the wrong tiles and the flips.
+pub fn tally(tab: BrowserTab) -> List<Int> {
+  tab.texts(css(".tally dd")).map(text => text.to_int() else panic("not a number"))
+}

@@ -1,0 +1,36 @@
+// The wall, and the sheet that rides around it. The sheet is a picture of its own, so that the
+// browser can turn it without painting the wall again.
+import ./game
+import ./roundel { Roundel }
+import ./sheet { Sheet }
+
+pub view Stage() {
+  <div class="stage" on.pointerdown={if event.button == 0 { game.press() }}>
+    <Roundel
+      class="wall"
+      level={game.level}
+      border={game.border}
+      role="img"
+      aria-label="The border at {game.level.title}"
+    />
+    if game.round.in_hand is some(sheet) { <Carriage sheet={sheet}/> }
+  </div>
+}
+
+view Carriage(sheet: Size) {
+  live tiles = game.round.tiles_on(sheet)
+  live width = game.round.width_of(sheet)
+  live turns = game.motion.position / F64(game.border.ring.columns)
+  live turned = game.motion.turned()
+
+  <div class="carriage" data-turns={@turns} style.rotate="{@turns}turn" aria-hidden="true">
+    <svg
+      class="sheet"
+      key={sheet}
+      viewBox="-500 -500 1000 1000"
+      style.rotate="y {@turned / 2.0}turn"
+    >
+      <Sheet ring={game.border.ring} tiles={@tiles} width={@width} is_face_down={@turned > 0.5}/>
+    </svg>
+  </div>
+}
