@@ -4,7 +4,7 @@ import ./game
 import ./stage { Stage }
 
 view Page() {
-  <main on.keydown={press_key(event)}>
+  <main on.keydown={press_key(event)} on.keyup={if event.key == "ArrowRight" { game.hurry(false) }}>
     <header><h1>"Flip the Mosaic"</h1></header>
     <Stage/>
     <div class="panel">
@@ -23,6 +23,8 @@ fn press_key(event: KeyEvent) {
   match event.key {
     " " | "Enter" if event.repeat => {}
     " " if game.phase == :playing or event.target_is_self => game.press()
+    "ArrowRight" => game.hurry(true)
+    "Escape" if game.phase == :playing => game.pause()
     else => return
   }
 

@@ -1,6 +1,6 @@
-import test_tabs { css, open_tab, role, wait }
+import test_tabs { BrowserTab, css, open_tab, role, wait }
 import ./eyes { grid, ostia_design, shapes_in }
-import ./player { flip_at, position, reflected, right_hinge, tally }
+import ./player { flip_at, position, reflected, right_hinge, slide_to, tally }
 
 with test_tabs
 
@@ -82,4 +82,61 @@ test "a key that's held down flips only once" {
   tab.key_up(key)
   wait(1s)
   expect tally(tab)[2] == 1
+}
+
+// How many columns the sheet travels in the next second, to the nearest one.
+fn speed(tab: BrowserTab) -> F64 {
+  before = position(tab)
+  wait(1s)
+  (position(tab) - before).round()
+}
+
+test "the sheet hurries only while the arrow key is held" {
+  tab = open_tab("/")
+  tab.click("Start")
+  tab.key_down("right")
+  expect speed(tab) == 9.0
+  tab.key_up("right")
+  expect speed(tab) == 3.0
+}
+
+test "a hurry ends when the finger is lifted or the touch is interrupted" {
+  tab = open_tab("/")
+  tab.click("Start")
+  tab.finger_down("Hurry", 20.0, 20.0)
+  expect speed(tab) == 9.0
+  if each(true, false) { tab.finger_up() } else { tab.cancel_touch() }
+  expect speed(tab) == 3.0
+}
+
+test "a pause stops the sheet and any hurry, and Space resumes without flipping" {
+  tab = open_tab("/")
+  tab.click("Start")
+  tab.key_down("right")
+  match each(0..3) {
+    0 => tab.click("Pause")
+    1 => tab.press("escape")
+    else => {
+      tab.hide()
+      tab.show()
+    }
+  }
+
+  expect speed(tab) == 0.0 and tab.is_focused("Resume")
+  tab.press("space")
+  expect speed(tab) == 3.0 and tally(tab)[2] == 0
+}
+
+test "a flip that's paused in midair lands once, after the pause" {
+  tab = open_tab("/")
+  tab.click("Start")
+  slide_to(tab, right_hinge(tab))
+  tab.press("space")
+  wait(100ms)
+  tab.press("escape")
+  wait(5s)
+  expect tally(tab) == [108, 0, 0]
+  tab.click("Resume")
+  wait(2s)
+  expect tally(tab) == [81, 0, 1]
 }

@@ -9,3 +9,6 @@
 .buttons { display: flex; gap: 0.5rem }
 .buttons button { height: 3.25rem; touch-action: manipulation; user-select: none }
 .main { flex: 1; font-size: 1.2rem }
+.keys { margin: 0; font-size: 0.8rem; text-align: center; color: var(--faded) }
+
+@media (hover: none) { .keys { display: none } }

@@ -14,7 +14,10 @@ pub view Controls() {
         {advice(game.level)}
       }
     </p>
-    <div class="buttons"><MainButton/></div>
+    <div class="buttons"><HurryButton/><MainButton/><PauseButton/></div>
+    <p class="keys">
+      <kbd>"Space"</kbd>" flips · hold "<kbd>"→"</kbd>" to hurry · "<kbd>"Esc"</kbd>" pauses"
+    </p>
   </section>
 }
 
@@ -31,14 +34,37 @@ view Tally() {
 view MainButton() {
   <button
     class="primary main"
-    autofocus
+    autofocus={game.phase != :playing}
     on.pointerdown={if event.button == 0 { game.press() }}
     on.click={if event.click_count == 0 { game.press() }}
   >
     if game.phase == :playing {
       <Icon name={icons.flip_vertical_2}/>"Flip"
     } else {
-      <Icon name={icons.play}/>"Start"
+      <Icon name={icons.play}/>
+      if game.phase == :paused { "Resume" } else { "Start" }
     }
+  </button>
+}
+
+// Having a handler for moves makes the button hear a release that's outside it.
+view HurryButton() {
+  <button
+    aria-pressed={game.is_hurrying}
+    disabled={game.phase != :playing}
+    on.pointerdown={game.hurry(event.button == 0)}
+    on.pointermove={}
+    on.pointerup={game.hurry(false)}
+    on.pointercancel={game.hurry(false)}
+    on.contextmenu.prevent={}
+    on.click={if event.click_count == 0 { game.hurry(not game.is_hurrying) }}
+  >
+    <Icon name={icons.fast_forward}/>"Hurry"
+  </button>
+}
+
+view PauseButton() {
+  <button aria-label="Pause" disabled={game.phase != :playing} on.click={game.pause()}>
+    <Icon name={icons.pause}/>
   </button>
 }

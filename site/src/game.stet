@@ -6,22 +6,25 @@ import ./round { Round }
 
 // A frame that comes later than this counts as this many milliseconds, so the sheet never jumps.
 const longest_frame = 100.0
+const hurry_factor = 3.0
 
-pub type Phase = ready | playing | finished
+pub type Phase = ready | playing | paused | finished
 
 pub var level = Level.ostia
 pub var round = new_round(@level)
 pub var motion = Motion()
 pub var phase = Phase.ready
+pub var is_hurrying = false
 
 pub live border = @round.border()
+live pace = @level.pace * (if @is_hurrying { hurry_factor } else { 1.0 })
 
 fn new_round(wall: Level) -> Round { Round(cutter.deal(wall, Random.below(1_000_000_000))) }
 
 // The game's one button.
 pub fn press() {
   match @phase {
-    :ready => play()
+    :ready | :paused => play()
     :playing => if not settle.running { @motion.flip() }
     :finished => {}
   }
@@ -39,6 +42,21 @@ action settle() {
   await sleep(350ms)
 }
 
+pub fn pause() {
+  if @phase == :playing { @phase = :paused }
+  @is_hurrying = false
+}
+
+pub fn hurry(is_held: Bool) { @is_hurrying = is_held and @phase == :playing }
+
+// This also ends a hurry, since a key that's let go in another window is never reported.
+task pause_when_away {
+  loop {
+    await Window.wait_for(["blur"])
+    pause()
+  }
+}
+
 task animate {
   run while @phase == :playing
 
@@ -51,7 +69,7 @@ task animate {
 }
 
 fn advance(seconds: F64) {
-  beat = @motion.advance(seconds, @level.pace) else return
+  beat = @motion.advance(seconds, @pace) else return
   match beat {
     :slapped => @round.slap(@motion.hinge())
     :lifted => {
