@@ -2,6 +2,7 @@
 import ./controls { Controls }
 import ./game
 import ./stage { Stage }
+import ./verdict { Verdict }
 
 view Page() {
   <main on.keydown={press_key(event)} on.keyup={if event.key == "ArrowRight" { game.hurry(false) }}>
@@ -12,7 +13,7 @@ view Page() {
         <h2>{game.level.title}</h2>
         <p>{game.level.pattern}</p>
       </hgroup>
-      <Controls/>
+      if game.phase == :finished { <Verdict score={game.round.score()}/> } else { <Controls/> }
     </div>
   </main>
 }

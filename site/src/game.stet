@@ -15,11 +15,23 @@ pub var round = new_round(@level)
 pub var motion = Motion()
 pub var phase = Phase.ready
 pub var is_hurrying = false
+pub var marks_mistakes = true
 
 pub live border = @round.border()
 live pace = @level.pace * (if @is_hurrying { hurry_factor } else { 1.0 })
 
 fn new_round(wall: Level) -> Round { Round(cutter.deal(wall, Random.below(1_000_000_000))) }
+
+// Cuts a wall afresh, and waits for the player to start.
+pub fn begin(wall: Level) {
+  @level = wall
+  @round = new_round(wall)
+  @motion = Motion()
+  @phase = :ready
+  @is_hurrying = false
+}
+
+pub fn mark_mistakes(is_on: Bool) { @marks_mistakes = is_on }
 
 // The game's one button.
 pub fn press() {

@@ -16,6 +16,8 @@ pub table Level | title: Str   | pattern: Str    | sheets: Size | pace: F64 | ga
   antioch       | "Antioch"    | "Rainbow cable" | 8            | 7.0       | :twinned   | 3
 }
 
+pub fn Level.next(self) -> Level? { Level.all.get(Int(self) + 1) }
+
 // What to look out for, which is shown until the first flip.
 pub table advice(level: Level) -> Str {
   :ostia      => "The sheet turns over its pink edge, like a page. Flip just as that edge reaches the gap that's the sheet's mirror image."

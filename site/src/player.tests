@@ -1,5 +1,5 @@
 // Plays the game in a tab, knowing only what's drawn there.
-import test_tabs { BrowserTab, css, wait }
+import test_tabs { BrowserTab, css, role, wait }
 import ./eyes { Seen, number, shapes_in }
 
 // How many columns the sheet's leading edge has traveled.
@@ -46,4 +46,27 @@ pub fn flip_at(tab: BrowserTab, hinge: Int, rows: Int = 4) {
 // The tiles on paper, the wrong tiles and the flips.
 pub fn tally(tab: BrowserTab) -> List<Int> {
   tab.texts(css(".tally dd")).map(text => text.to_int() else panic("not a number"))
+}
+
+pub fn play_perfectly(tab: BrowserTab, rows: Int = 4) {
+  tab.set_frame_rate(20)
+  tab.click("Start")
+  wait(400ms)
+  while tab.is_visible(role(:button, "Flip")) {
+    flip_at(tab, right_hinge(tab, rows: rows), rows: rows)
+  }
+}
+
+// Flips about once a column until the border is finished, and returns how many flips that took.
+pub fn play_blindly(tab: BrowserTab) -> Int {
+  tab.set_frame_rate(10)
+  tab.click("Start")
+  wait(400ms)
+  for flips in 0..1000 {
+    if not tab.is_visible(role(:button, "Flip")) { return flips }
+    tab.press("space")
+    wait(1150ms)
+  }
+
+  panic("the border was never finished")
 }

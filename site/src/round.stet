@@ -2,6 +2,7 @@
 import ./border { Border, Cell, border_of }
 import ./colors { Color }
 import ./mosaic { Mosaic }
+import ./score { Score }
 
 pub data Glued { row: Int, depth: Int, color: Color }
 
@@ -22,8 +23,9 @@ pub fn Round.new(dealt: Mosaic) -> Round {
 
 pub fn Round.border(self) -> Border { border_of(@mosaic) }
 
-// How many tiles the player has to lay in all.
-pub fn Round.tile_count(self) -> Int { border_of(@dealt).gap_count() }
+pub fn Round.score(self) -> Score {
+  Score { tiles: border_of(@dealt).gap_count(), wrong: @border().wrong_count(), flips: @flips }
+}
 
 pub fn Round.tiles_on(self, sheet: Size) -> List<Glued> { glued_to(@mosaic, sheet) }
 

@@ -16,7 +16,7 @@ test "a bare sheet is changed for the next once it's lifted" {
   round.lift()
   expect round.in_hand is none
   round.slap(0)
-  expect (round.flips, round.tile_count(), round.border().gap_count()) == (2, 6, 0)
+  expect round.score() == Score { tiles: 6, wrong: 0, flips: 2 } and round.border().gap_count() == 0
 }
 
 test "a sheet that's flipped into another's gap keeps the tile that didn't fit" {

@@ -19,3 +19,17 @@
 }
 
 @keyframes arrive { from { opacity: 0; scale: 1.12 } }
+
+/* A finished wall is wiped clean, and the light passes over it once. */
+.finished { cursor: auto }
+
+.finished::after {
+  content: "";
+  position: absolute;
+  inset: 1.5%;
+  border-radius: 50%;
+  background: linear-gradient(115deg, #fff0 42%, #fffa 50%, #fff0 58%) 0 0 / 350% 100% no-repeat;
+  animation: polish 1.6s ease-in-out;
+}
+
+@keyframes polish { from { background-position: 100% 0 } }

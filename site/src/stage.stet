@@ -1,11 +1,16 @@
 // The wall, and the sheet that rides around it. The sheet is a picture of its own, so that the
 // browser can turn it without painting the wall again.
 import ./game
+import ./marks { Crosses, Flash }
 import ./roundel { Roundel }
 import ./sheet { Sheet }
 
 pub view Stage() {
-  <div class="stage" on.pointerdown={if event.button == 0 { game.press() }}>
+  <div
+    class="stage"
+    class.finished={game.phase == :finished}
+    on.pointerdown={if event.button == 0 { game.press() }}
+  >
     <Roundel
       class="wall"
       level={game.level}
@@ -13,8 +18,21 @@ pub view Stage() {
       role="img"
       aria-label="The border at {game.level.title}"
     />
+    <Marks/>
     if game.round.in_hand is some(sheet) { <Carriage sheet={sheet}/> }
   </div>
+}
+
+view Marks() {
+  <svg viewBox="-500 -500 1000 1000" aria-hidden="true">
+    if game.phase == :finished {
+      if game.marks_mistakes {
+        <Crosses class="mistakes" ring={game.border.ring} cells={game.border.cells}/>
+      }
+    } else if game.round.last_landing is some(landing) {
+      <Flash key={game.round.flips} ring={game.border.ring} stuck={landing.stuck}/>
+    }
+  </svg>
 }
 
 view Carriage(sheet: Size) {

@@ -1,5 +1,6 @@
 // The sentences that report how the game is going.
 import ./round { Landing }
+import ./score { Score }
 
 pub fn describe_landing(landing: Landing) -> Text {
   stuck = landing.stuck.size
@@ -14,4 +15,20 @@ pub fn describe_landing(landing: Landing) -> Text {
   }
 
   "{stuck.with_noun("tile", "tiles")} stuck, {verdict}.{rest}"
+}
+
+pub table headline(stars: Int) -> Str {
+  3    => "Flawless!"
+  2    => "The patron may never notice."
+  1    => "It looks fine from the street."
+  else => "Let's call it modern art."
+}
+
+pub fn describe_score(score: Score) -> Text {
+  if score.wrong == 0 {
+    return "All {score.tiles} tiles are right, in {score.flips} flips."
+  }
+
+  mistakes = score.wrong.with_noun("wrong tile", "wrong tiles")
+  "{score.percent()}% right, in {score.flips} flips. The wall keeps {mistakes} for all to see."
 }

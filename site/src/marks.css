@@ -1,0 +1,8 @@
+.cross { fill: none; stroke-linecap: round; stroke-linejoin: round }
+.under { stroke: white; stroke-width: 8 }
+.over { stroke: #e0115f; stroke-width: 4 }
+.gleam { fill: #fffbe0; opacity: 0; animation: gleam 1.1s ease-in }
+.fresh { opacity: 0; animation: linger 3s }
+
+@keyframes gleam { from { opacity: 0.8 } }
+@keyframes linger { from, 75% { opacity: 1 } }

@@ -1,0 +1,26 @@
+// What's drawn over the wall to point out its cells.
+import ./border { Cell }
+import ./ring { Ring, polygon, scaled }
+
+// Crosses out each wrong tile, for anyone who can't tell it by its color.
+pub view Crosses(ring: Ring, cells: [Cell], ...g) {
+  live path = cells.filter(cell => cell.is_wrong()).map(cell => cross(ring, cell)).join("")
+
+  <g ...>
+    <path class="cross under" d={@path}/>
+    <path class="cross over" d={@path}/>
+  </g>
+}
+
+fn cross(ring: Ring, cell: Cell) -> Text {
+  ends = scaled(ring.corners(cell.row, cell.column), 0.3).map(corner => corner.text())
+  "M{ends[0]} {ends[2]} M{ends[1]} {ends[3]}Z"
+}
+
+// Lights up the tiles that have just stuck, and then fades.
+pub view Flash(ring: Ring, stuck: [Cell]) {
+  right = stuck.filter(cell => not cell.is_wrong())
+
+  <path class="gleam" d={right.map(cell => polygon(ring.corners(cell.row, cell.column))).join("")}/>
+  <Crosses class="fresh" ring={ring} cells={stuck}/>
+}

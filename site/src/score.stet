@@ -1,0 +1,30 @@
+// How a finished border is judged.
+
+// `tiles` counts only those that the player laid.
+pub data Score { tiles: Size, wrong: Size, flips: Int } where 0 < tiles and wrong <= tiles
+
+// This rounds down, so that a border with a wrong tile is never shown as 100% right.
+pub fn Score.percent(self) -> Int {
+  claim 0 <= result <= 100
+  claim (result == 100) == (@wrong == 0)
+
+  100 * (@tiles - @wrong) / @tiles
+}
+
+pub fn Score.stars(self) -> Int {
+  claim (result == 3) == (@wrong == 0)
+
+  stars_for(@percent())
+}
+
+table stars_for(percent: Int) -> Int {
+  100     => 3
+  90..=99 => 2
+  70..=89 => 1
+  else    => 0
+}
+
+test "the stars change at 100%, 90% and 70%" {
+  scores = [0, 1, 20, 21, 60, 61].map(wrong => Score { tiles: 200, wrong, flips: 6 })
+  expect scores.map(score => score.stars()) == [3, 2, 2, 1, 1, 0]
+}

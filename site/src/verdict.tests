@@ -1,0 +1,44 @@
+import test_tabs { css, open_tab, role }
+import ./eyes { grid, ostia_design, shapes_in, shapes_of }
+import ./player { play_blindly, play_perfectly, tally }
+
+with test_tabs
+
+test "four well-timed flips make Ostia's design, and lead on to the next wall" {
+  tab = open_tab("/")
+  play_perfectly(tab)
+  expect grid(shapes_in(tab, ".wall .laid")) == ostia_design()
+  expect tab.texts(role(:status)) == ["All 108 tiles are right, in 4 flips."]
+  expect tab.name_of(css(".verdict .stars")) == "3 of 3 stars"
+  expect tab.count(css(".verdict .earned")) == 3
+
+  tab.press("space")
+  tab.click(css(".stage"))
+  expect tab.is_visible("Flawless!")
+  tab.click("On to Knossos")
+  expect tab.is_visible("Chevrons") and tab.is_focused("Start")
+  expect tally(tab) == [170, 0, 0]
+}
+
+test "a botched border is full, keeps all of its tiles, and shows each wrong one" {
+  tab = open_tab("/")
+  flips = play_blindly(tab)
+  laid = shapes_in(tab, ".wall .laid")
+  for row, letters in grid(laid) {
+    expect letters.bytes.sorted() == ostia_design()[row].bytes.sorted()
+  }
+
+  wrong = laid.filter(tile => Char(ostia_design()[tile.row][tile.column]) != tile.letter)
+  crosses = shapes_of(tab, css(".mistakes .over"), 'x', 4)
+  expect crosses.map(cross => (cross.row, cross.column))
+    == wrong.map(tile => (tile.row, tile.column))
+  percent = 100 * (108 - wrong.size) / 108
+  expect tab.texts(role(:status)) == [
+    "{percent}% right, in {flips} flips. The wall keeps {wrong.size} wrong tiles for all to see.",
+  ]
+
+  tab.click("Mark the wrong tiles")
+  expect tab.count(css(".mistakes")) == 0 and shapes_in(tab, ".wall .laid") == laid
+  tab.click("Play again")
+  expect tally(tab) == [108, 0, 0]
+}
