@@ -1,12 +1,16 @@
 // A game of flipping sheets of tiles into a mosaic's border. This file lays out the page.
+import icons { Icon }
+import widgets/dialog
+import widgets/tooltips
 import ./controls { Controls }
+import ./gallery { Gallery }
 import ./game
 import ./stage { Stage }
 import ./verdict { Verdict }
 
 view Page() {
   <main on.keydown={press_key(event)} on.keyup={if event.key == "ArrowRight" { game.hurry(false) }}>
-    <header><h1>"Flip the Mosaic"</h1></header>
+    <Header/>
     <Stage/>
     <div class="panel">
       <hgroup>
@@ -14,8 +18,25 @@ view Page() {
         <p>{game.level.pattern}</p>
       </hgroup>
       if game.phase == :finished { <Verdict score={game.round.score()}/> } else { <Controls/> }
+      <Gallery/>
     </div>
+    <dialog.ConfirmDialog/>
+    <tooltips.Tooltips/>
   </main>
+}
+
+view Header() {
+  <header>
+    <h1>"Flip the Mosaic"</h1>
+    <button
+      class="ghost icon"
+      aria-label="Start over"
+      data-tip="Start over"
+      on.click={gallery.choose(game.level)}
+    >
+      <Icon name={icons.rotate_ccw}/>
+    </button>
+  </header>
 }
 
 // During play, Space flips whichever button has the focus. Enter still works that button.

@@ -33,6 +33,7 @@ view Tally() {
 // comes from a keyboard or a screen reader.
 view MainButton() {
   <button
+    id="main-button"
     class="primary main"
     autofocus={game.phase != :playing}
     on.pointerdown={if event.button == 0 { game.press() }}

@@ -2,7 +2,9 @@
 import ./cutter
 import ./levels { Level }
 import ./motion { Motion }
+import ./portfolio { Work }
 import ./round { Round }
+import ./saved
 
 // A frame that comes later than this counts as this many milliseconds, so the sheet never jumps.
 const longest_frame = 100.0
@@ -10,7 +12,7 @@ const hurry_factor = 3.0
 
 pub type Phase = ready | playing | paused | finished
 
-pub var level = Level.ostia
+pub var level = saved.portfolio.next_level()
 pub var round = new_round(@level)
 pub var motion = Motion()
 pub var phase = Phase.ready
@@ -18,6 +20,7 @@ pub var is_hurrying = false
 pub var marks_mistakes = true
 
 pub live border = @round.border()
+pub live has_unfinished_work = @round.flips > 0 and @phase != :finished
 live pace = @level.pace * (if @is_hurrying { hurry_factor } else { 1.0 })
 
 fn new_round(wall: Level) -> Round { Round(cutter.deal(wall, Random.below(1_000_000_000))) }
@@ -86,7 +89,13 @@ fn advance(seconds: F64) {
     :slapped => @round.slap(@motion.hinge())
     :lifted => {
       @round.lift()
-      if @round.in_hand is none { @phase = :finished }
+      if @round.in_hand is none { finish() }
     }
   }
+}
+
+fn finish() {
+  @phase = :finished
+  tiles = @border.cells.filter_map(cell => cell.laid)
+  saved.offer(Work { level: @level, score: @round.score(), tiles })
 }

@@ -1,7 +1,9 @@
 // How a finished border is judged.
+import json { Json }
 
 // `tiles` counts only those that the player laid.
 pub data Score { tiles: Size, wrong: Size, flips: Int } where 0 < tiles and wrong <= tiles
+Score is Json
 
 // This rounds down, so that a border with a wrong tile is never shown as 100% right.
 pub fn Score.percent(self) -> Int {
@@ -17,6 +19,9 @@ pub fn Score.stars(self) -> Int {
   stars_for(@percent())
 }
 
+// Fewer wrong tiles win, and then fewer flips.
+pub fn Score.beats(self, other: Score) -> Bool { (@wrong, @flips) < (other.wrong, other.flips) }
+
 table stars_for(percent: Int) -> Int {
   100     => 3
   90..=99 => 2
@@ -27,4 +32,11 @@ table stars_for(percent: Int) -> Int {
 test "the stars change at 100%, 90% and 70%" {
   scores = [0, 1, 20, 21, 60, 61].map(wrong => Score { tiles: 200, wrong, flips: 6 })
   expect scores.map(score => score.stars()) == [3, 2, 2, 1, 1, 0]
+}
+
+test "flips only settle a tie" {
+  score = Score { tiles: 200, wrong: 4, flips: 9 }
+  expect score.beats(Score { ..score, wrong: 5, flips: 6 })
+  expect score.beats(Score { ..score, flips: 10 })
+  expect not score.beats(score)
 }

@@ -1,0 +1,65 @@
+// All the walls, to choose from. A finished one shows the player's best border there.
+import widgets/dialog
+import ./border { border_of }
+import ./cutter
+import ./game
+import ./levels { Level }
+import ./roundel { Roundel }
+import ./saved
+import ./verdict { Stars }
+
+pub view Gallery() {
+  <nav class="gallery" aria-label="Walls">
+    for level in Level.all { <Choice level={level}/> }
+  </nav>
+}
+
+view Choice(level: Level) {
+  live best = saved.portfolio.best(level)
+  live border = @best?.border() else border_of(cutter.deal(level, 0))
+  live stars = @best?.score.stars() else 0
+
+  <button
+    class="plain choice-{level.name}"
+    aria-label={level.title}
+    aria-current={if level == game.level { "true" }}
+    data-tip={
+      if @best is some(work) {
+        "Best: {work.score.percent()}% in {work.score.flips} flips"
+      } else {
+        "Not finished yet"
+      }
+    }
+    on.click={choose(level)}
+  >
+    <Roundel level={level} border={@border} aria-hidden="true"/>
+    {level.title}
+    <Stars count={@stars}/>
+  </button>
+}
+
+// Choosing the wall that's in play starts it over.
+pub action choose(level: Level) {
+  skip if running
+
+  if game.has_unfinished_work {
+    game.pause()
+    question = if level == game.level {
+      "Start this wall over?"
+    } else {
+      "Leave for {level.title}?"
+    }
+
+    is_sure = await dialog.confirm(
+      question,
+      detail: "The tiles that you've laid here will be chipped out.",
+      accept: "Chip them out",
+      decline: "Keep working",
+    )
+    if not is_sure { return }
+  }
+
+  game.begin(level)
+  Window.focus("main-button")
+  Window.scroll("html", 0, 0)
+}

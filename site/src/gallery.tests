@@ -1,0 +1,73 @@
+import test_tabs { css, open_blank_tab, open_tab, role, wait }
+import ./eyes { grid, ostia_design, shapes_in }
+import ./levels { Level }
+import ./player { flip_at, play_blindly, play_perfectly, position, right_hinge, tally }
+
+with test_tabs
+
+test "a finished border hangs in the gallery with its mistakes, until a better one is made" {
+  tab = open_tab("/")
+  _ = play_blindly(tab)
+  botched = shapes_in(tab, ".wall .laid")
+  tab.reload()
+  expect tab.texts(css("h2")) == ["Knossos"]
+  expect shapes_in(tab, ".choice-ostia .laid") == botched
+
+  tab.click("Ostia")
+  play_perfectly(tab)
+  tab.click("Play again")
+  _ = play_blindly(tab)
+  expect grid(shapes_in(tab, ".choice-ostia .laid")) == ostia_design()
+  expect tab.count(css(".choice-ostia .earned")) == 3 and tab.count(css(".gallery .earned")) == 3
+  expect tab.attribute(css(".choice-ostia"), "data-tip") == "Best: 100% in 4 flips"
+}
+
+test "two tabs that are open together each keep the other's work" {
+  (first, second) = (open_tab("/"), open_tab("/"))
+  second.click("Athens")
+  play_perfectly(first)
+  play_perfectly(second, rows: 5)
+  for tab in [first, second] { expect tab.count(css(".gallery .earned")) == 6 }
+}
+
+test "every later wall can be made flawless from what's drawn" {
+  set_time_limit(120s)
+  level = Level.all[each(1..8)]
+  tab = open_tab("/")
+  tab.click(level.title)
+  play_perfectly(tab, rows: if level is :alexandria | :antioch { 6 } else { 5 })
+  expect tab.is_visible("Flawless!")
+}
+
+test "leaving a wall that's under way asks first, and waits for the answer" {
+  tab = open_tab("/")
+  tab.click("Start")
+  flip_at(tab, right_hinge(tab))
+  tab.click("Athens")
+  tab.click("Keep working")
+  expect tab.is_visible("Resume") and tally(tab) == [81, 0, 1]
+
+  tab.click("Start over")
+  tab.click("Chip them out")
+  expect tab.is_focused("Start") and tally(tab) == [108, 0, 0] and position(tab) == 0.0
+}
+
+test "a flip that's in midair doesn't land on the next wall" {
+  tab = open_tab("/")
+  tab.click("Start")
+  wait(1s)
+  tab.press("space")
+  tab.click("Knossos")
+  tab.press("space")
+  wait(2s)
+  expect tab.is_visible(role(:button, "Flip")) and tally(tab) == [170, 0, 0]
+}
+
+test "a save that can't be used leaves its wall half finished" {
+  tab = open_blank_tab()
+  too_short =
+    `{"works":[{"level":"ostia","score":{"tiles":9,"wrong":0,"flips":4},"tiles":["red"]}]}`
+  tab.store(:local, "portfolio", each("nonsense", too_short))
+  tab.visit("/")
+  expect shapes_in(tab, ".choice-ostia .laid").size == 84
+}

@@ -1,0 +1,46 @@
+// The best border that the player has finished on each wall, kept with all of its mistakes.
+import json { Json }
+import ./border { Border, border_of }
+import ./colors { Color }
+import ./designs
+import ./levels { Level }
+import ./mosaic { Mosaic }
+import ./score { Score }
+
+// `tiles` has each cell's color, a row at a time.
+pub data Work { level: Level, score: Score, tiles: List<Color> }
+Work is Json
+
+pub data Portfolio { works: List<Work> = [] }
+Portfolio is Json
+
+pub fn Portfolio.best(self, level: Level) -> Work? {
+  @works.first_where(work => work.level == level)
+}
+
+pub fn Portfolio.offer(edit self, work: Work) {
+  // A saved border is only ever given up for a better one of the same wall.
+  claim every kept in old @works {
+    @works.has(kept)
+      or (kept.level == work.level and work.score.beats(kept.score) and @works.has(work))
+  }
+
+  if @works.find_where(kept => kept.level == work.level) is some(at) {
+    if work.score.beats(@works[at].score) { @works[at] = work }
+  } else {
+    @works.push(work)
+  }
+}
+
+// The first wall that hasn't been finished, or else the first with the fewest stars.
+pub fn Portfolio.next_level(self) -> Level {
+  Level.all.min_by(level => @best(level)?.score.stars() else -1) else panic("there are no walls")
+}
+
+// Returns none if what was saved doesn't fit the wall.
+pub fn Work.border(self) -> Border? {
+  var border = border_of(Mosaic.cut(designs.design(@level), []))
+  if @tiles.size != border.cells.size { return none }
+  for i, color in @tiles { border.cells[i].laid = color }
+  border
+}
