@@ -5,11 +5,15 @@ const fall_time = 0.26
 const press_time = 0.18
 const lift_time = 0.36
 
+// After a flip the sheet waits this long, so that the new tiles are seen before it slides over
+// them.
+const rest_time = 0.6
+
 // The moments of a flip at which something happens to the tiles.
 pub type Beat = slapped | lifted
 
 // `position` is how many columns the leading edge has traveled from the top.
-pub type Motion { pub readonly position: F64 = 0.0, flip_time: F64? = none }
+pub type Motion { pub readonly position: F64 = 0.0, flip_time: F64? = none, rest_left: F64 = 0.0 }
 
 pub fn Motion.new() -> Motion { Motion {} }
 
@@ -27,7 +31,8 @@ pub fn Motion.flip(edit self) {
 // `pace` is in columns a second. However long a step is, a flip has both its beats, in order.
 pub fn Motion.advance(edit self, seconds: F64, pace: F64) -> Beat? {
   before = @flip_time else {
-    @position += seconds * pace
+    @position += max(seconds - @rest_left, 0.0) * pace
+    @rest_left = max(@rest_left - seconds, 0.0)
     return none
   }
 
@@ -36,6 +41,7 @@ pub fn Motion.advance(edit self, seconds: F64, pace: F64) -> Beat? {
   if before < fall_time <= after { return :slapped }
   if after < fall_time + press_time + lift_time { return none }
   @flip_time = none
+  @rest_left = rest_time
   :lifted
 }
 

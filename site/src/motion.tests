@@ -24,3 +24,14 @@ test "a flip slaps once and then lifts once, however the frames fall" (milliseco
 
   expect beats == [Beat.slapped, Beat.lifted]
 }
+
+test "the sheet rests after a flip, and then slides on" {
+  var motion = Motion()
+  motion.flip()
+  _ = motion.advance(0.5, 2.0)
+  expect motion.advance(0.5, 2.0) == :lifted
+  _ = motion.advance(0.6, 2.0)
+  expect motion.position == 0.0
+  _ = motion.advance(0.5, 2.0)
+  expect motion.position == 1.0
+}

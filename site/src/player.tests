@@ -65,7 +65,7 @@ pub fn play_blindly(tab: BrowserTab) -> Int {
   for flips in 0..1000 {
     if not tab.is_visible(role(:button, "Flip")) { return flips }
     tab.press("space")
-    wait(1150ms)
+    wait(1750ms)
   }
 
   panic("the border was never finished")

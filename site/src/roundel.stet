@@ -26,7 +26,7 @@ view Sketch(border: Border) {
   <g class="sketch">
     for color in Color.all {
       gaps = border.cells.filter(cell => cell.laid is none and cell.wanted == color)
-      dabs = gaps.map(cell => polygon(scaled(border.ring.corners(cell.row, cell.column), 0.08)))
+      dabs = gaps.map(cell => polygon(scaled(border.ring.corners(cell.row, cell.column), 0.13)))
       if not dabs.is_empty() {
         <path fill={color.paint} stroke={color.paint} d={dabs.join("")}/>
       }
