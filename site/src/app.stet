@@ -1,10 +1,10 @@
 // A game of flipping sheets of tiles into a mosaic's border. This file lays out the page.
-import icons { Icon }
 import widgets/dialog
 import widgets/tooltips
 import ./controls { Controls }
 import ./gallery { Gallery }
 import ./game
+import ./header { Header }
 import ./stage { Stage }
 import ./verdict { Verdict }
 
@@ -23,20 +23,6 @@ view Page() {
     <dialog.ConfirmDialog/>
     <tooltips.Tooltips/>
   </main>
-}
-
-view Header() {
-  <header>
-    <h1>"Flip the Mosaic"</h1>
-    <button
-      class="ghost icon"
-      aria-label="Start over"
-      data-tip="Start over"
-      on.click={gallery.choose(game.level)}
-    >
-      <Icon name={icons.rotate_ccw}/>
-    </button>
-  </header>
 }
 
 // During play, Space flips whichever button has the focus. Enter still works that button.

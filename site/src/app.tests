@@ -1,5 +1,5 @@
 import test_tabs { BrowserTab, css, open_tab, role, wait }
-import ./eyes { grid, ostia_design, shapes_in }
+import ./eyes { Seen, grid, ostia_design, shapes_in, shapes_of }
 import ./player { flip_at, position, reflected, right_hinge, slide_to, tally }
 
 with test_tabs
@@ -85,10 +85,10 @@ test "a key that's held down flips only once" {
 }
 
 // How many columns the sheet travels in the next second, to the nearest one.
-fn speed(tab: BrowserTab) -> F64 {
-  before = position(tab)
+fn speed(tab: BrowserTab, rows: Int = 4) -> F64 {
+  before = position(tab, rows: rows)
   wait(1s)
-  (position(tab) - before).round()
+  (position(tab, rows: rows) - before).round()
 }
 
 test "the sheet hurries only while the arrow key is held" {
@@ -139,4 +139,33 @@ test "a flip that's paused in midair lands once, after the pause" {
   tab.click("Resume")
   wait(2s)
   expect tally(tab) == [81, 0, 1]
+}
+
+test "the guide outlines the cells that a flip then fills" {
+  tab = open_tab("/")
+  before = shapes_in(tab, ".wall .laid")
+  tab.click("Start")
+  slide_to(tab, right_hinge(tab))
+  outlined = shapes_of(tab, css(".guide"), 'x', 4)
+  tab.press("space")
+  wait(1s)
+  filled = shapes_in(tab, ".wall .laid").filter(tile => not before.has(tile))
+  expect filled.size == 27
+  expect grid(filled.map(tile => Seen { ..tile, letter: 'x' })) == grid(outlined)
+}
+
+test "a later wall is slow and guided only if that's chosen, and the choice is remembered" {
+  tab = open_tab("/")
+  tab.click("Antioch")
+  tab.click("Start")
+  expect speed(tab, rows: 6) == 7.0 and tab.count(css(".guide")) == 0
+  tab.click("Slow and guided")
+  expect speed(tab, rows: 6) == 2.0 and tab.count(css(".guide")) == 1
+
+  // The button still has the focus, but during play Space is for flipping.
+  tab.press("space")
+  wait(1s)
+  expect tally(tab)[2] == 1
+  tab.reload()
+  expect tab.attribute("Slow and guided", "aria-pressed") == "true"
 }

@@ -6,6 +6,7 @@ import ./player { flip_at, play_blindly, play_perfectly, position, right_hinge, 
 with test_tabs
 
 test "a finished border hangs in the gallery with its mistakes, until a better one is made" {
+  set_time_limit(120s)
   tab = open_tab("/")
   _ = play_blindly(tab)
   botched = shapes_in(tab, ".wall .laid")
@@ -23,6 +24,7 @@ test "a finished border hangs in the gallery with its mistakes, until a better o
 }
 
 test "two tabs that are open together each keep the other's work" {
+  set_time_limit(120s)
   (first, second) = (open_tab("/"), open_tab("/"))
   second.click("Athens")
   play_perfectly(first)

@@ -9,6 +9,7 @@ import ./saved
 // A frame that comes later than this counts as this many milliseconds, so the sheet never jumps.
 const longest_frame = 100.0
 const hurry_factor = 3.0
+const guided_pace = 2.0
 
 pub type Phase = ready | playing | paused | finished
 
@@ -21,7 +22,12 @@ pub var marks_mistakes = true
 
 pub live border = @round.border()
 pub live has_unfinished_work = @round.flips > 0 and @phase != :finished
-live pace = @level.pace * (if @is_hurrying { hurry_factor } else { 1.0 })
+
+// The first wall always has the guide, since that's what teaches the mirror.
+pub live has_guide = saved.settings.is_guided or @level == :ostia
+
+live steady_pace = if saved.settings.is_guided { guided_pace } else { @level.pace }
+live pace = @steady_pace * (if @is_hurrying { hurry_factor } else { 1.0 })
 
 fn new_round(wall: Level) -> Round { Round(cutter.deal(wall, Random.below(1_000_000_000))) }
 

@@ -1,6 +1,7 @@
 // What's drawn over the wall to point out its cells.
 import ./border { Cell }
 import ./ring { Ring, polygon, scaled }
+import ./round { Glued }
 
 // Crosses out each wrong tile, for anyone who can't tell it by its color.
 pub view Crosses(ring: Ring, cells: [Cell], ...g) {
@@ -23,4 +24,11 @@ pub view Flash(ring: Ring, stuck: [Cell]) {
 
   <path class="gleam" d={right.map(cell => polygon(ring.corners(cell.row, cell.column))).join("")}/>
   <Crosses class="fresh" ring={ring} cells={stuck}/>
+}
+
+// Outlines the cells that a sheet's tiles would come down on, if it were flipped at this hinge.
+pub view Guide(ring: Ring, tiles: [Glued], hinge: Int) {
+  outlines = tiles.map(tile => polygon(scaled(ring.corners(tile.row, hinge + tile.depth), 0.84)))
+
+  <path class="guide" d={outlines.join("")}/>
 }

@@ -20,10 +20,10 @@ pub fn Motion.new() -> Motion { Motion {} }
 // The joint nearest the leading edge, which is where a flip would turn.
 pub fn Motion.hinge(self) -> Int { @position.round().to_int() else panic("the sheet is lost") }
 
-pub fn Motion.is_flipping(self) -> Bool { @flip_time is not none }
+pub fn Motion.is_sliding(self) -> Bool { @flip_time is none and @rest_left == 0.0 }
 
 pub fn Motion.flip(edit self) {
-  if @is_flipping() { return }
+  if @flip_time is not none { return }
   @position = @position.round()
   @flip_time = 0.0
 }

@@ -1,9 +1,17 @@
 // What the browser keeps between visits.
+import json { Json }
 import storage
 import ./portfolio { Portfolio, Work }
 
+pub data Settings { is_guided: Bool = false }
+Settings is Json
+
+live choices = storage.slot("settings", Settings {})
 live works = storage.slot("portfolio", Portfolio {})
 
+pub live settings = @choices.value
 pub live portfolio = @works.value
 
 pub fn offer(work: Work) { @works.change(it => it.offer(work)) }
+
+pub fn toggle_guide() { @choices.change(it => it.is_guided = not it.is_guided) }

@@ -9,7 +9,7 @@
 }
 
 .wall, .carriage, svg { position: absolute; inset: 0; width: 100%; height: 100%; pointer-events: none }
-.wall { filter: drop-shadow(0 1px 0 #fff6) drop-shadow(0 6px 14px #3b210a40) }
+.wall { will-change: transform; filter: drop-shadow(0 1px 0 #fff6) drop-shadow(0 6px 14px #3b210a40) }
 .carriage { perspective: 220vmin; will-change: rotate }
 
 .sheet {

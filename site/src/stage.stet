@@ -1,7 +1,7 @@
 // The wall, and the sheet that rides around it. The sheet is a picture of its own, so that the
 // browser can turn it without painting the wall again.
 import ./game
-import ./marks { Crosses, Flash }
+import ./marks { Crosses, Flash, Guide }
 import ./roundel { Roundel }
 import ./sheet { Sheet }
 
@@ -40,7 +40,13 @@ view Carriage(sheet: Size) {
   live width = game.round.width_of(sheet)
   live turns = game.motion.position / F64(game.border.ring.columns)
   live turned = game.motion.turned()
+  live hinge = game.motion.hinge()
 
+  if game.has_guide and game.motion.is_sliding() {
+    <svg viewBox="-500 -500 1000 1000" aria-hidden="true">
+      <Guide ring={game.border.ring} tiles={@tiles} hinge={@hinge}/>
+    </svg>
+  }
   <div class="carriage" data-turns={@turns} style.rotate="{@turns}turn" aria-hidden="true">
     <svg
       class="sheet"

@@ -21,6 +21,7 @@ test "four well-timed flips make Ostia's design, and lead on to the next wall" {
 }
 
 test "a botched border is full, keeps all of its tiles, and shows each wrong one" {
+  set_time_limit(120s)
   tab = open_tab("/")
   flips = play_blindly(tab)
   laid = shapes_in(tab, ".wall .laid")

@@ -1,0 +1,25 @@
+// The game's name, and the buttons that aren't part of playing.
+import icons { Icon }
+import ./gallery
+import ./game
+import ./saved
+
+pub view Header() {
+  <header>
+    <h1>"Flip the Mosaic"</h1>
+    <Tool
+      label="Slow and guided"
+      aria-pressed={saved.settings.is_guided}
+      on.click={saved.toggle_guide()}
+    >
+      <Icon name={icons.turtle}/>
+    </Tool>
+    <Tool label="Start over" on.click={gallery.choose(game.level)}>
+      <Icon name={icons.rotate_ccw}/>
+    </Tool>
+  </header>
+}
+
+view Tool(label: Str, children: view(), ...button) {
+  <button class="ghost icon" aria-label={label} data-tip={label} ...>children()</button>
+}
