@@ -5,8 +5,11 @@ import ./controls { Controls }
 import ./gallery { Gallery }
 import ./game
 import ./header { Header }
+import ./sound { Speaker, WebAudio }
 import ./stage { Stage }
 import ./verdict { Verdict }
+
+with Speaker = WebAudio {}
 
 view Page() {
   <main on.keydown={press_key(event)} on.keyup={if event.key == "ArrowRight" { game.hurry(false) }}>

@@ -5,6 +5,8 @@ import ./motion { Motion }
 import ./portfolio { Work }
 import ./round { Round }
 import ./saved
+import ./sound { Speaker }
+import ./tunes { Note }
 
 // A frame that comes later than this counts as this many milliseconds, so the sheet never jumps.
 const longest_frame = 100.0
@@ -44,6 +46,7 @@ pub fn mark_mistakes(is_on: Bool) { @marks_mistakes = is_on }
 
 // The game's one button.
 pub fn press() {
+  Speaker.wake()
   match @phase {
     :ready | :paused => play()
     :playing => if not settle.running { @motion.flip() }
@@ -92,7 +95,10 @@ task animate {
 fn advance(seconds: F64) {
   beat = @motion.advance(seconds, @pace) else return
   match beat {
-    :slapped => @round.slap(@motion.hinge())
+    :slapped => {
+      @round.slap(@motion.hinge())
+      if @round.last_landing is some(landing) { sound_out(tunes.slap(landing)) }
+    }
     :lifted => {
       @round.lift()
       if @round.in_hand is none { finish() }
@@ -103,5 +109,11 @@ fn advance(seconds: F64) {
 fn finish() {
   @phase = :finished
   tiles = @border.cells.filter_map(cell => cell.laid)
-  saved.offer(Work { level: @level, score: @round.score(), tiles })
+  score = @round.score()
+  saved.offer(Work { level: @level, score, tiles })
+  sound_out(tunes.fanfare(score.stars()))
+}
+
+fn sound_out(notes: [Note]) {
+  if not saved.settings.is_muted { Speaker.play(notes) }
 }

@@ -14,6 +14,9 @@ pub view Header() {
     >
       <Icon name={icons.turtle}/>
     </Tool>
+    <Tool label="Mute" aria-pressed={saved.settings.is_muted} on.click={saved.toggle_sound()}>
+      <Icon name={if saved.settings.is_muted { icons.volume_x } else { icons.volume_2 }}/>
+    </Tool>
     <Tool label="Start over" on.click={gallery.choose(game.level)}>
       <Icon name={icons.rotate_ccw}/>
     </Tool>

@@ -3,7 +3,7 @@ import json { Json }
 import storage
 import ./portfolio { Portfolio, Work }
 
-pub data Settings { is_guided: Bool = false }
+pub data Settings { is_guided: Bool = false, is_muted: Bool = false }
 Settings is Json
 
 live choices = storage.slot("settings", Settings {})
@@ -15,3 +15,5 @@ pub live portfolio = @works.value
 pub fn offer(work: Work) { @works.change(it => it.offer(work)) }
 
 pub fn toggle_guide() { @choices.change(it => it.is_guided = not it.is_guided) }
+
+pub fn toggle_sound() { @choices.change(it => it.is_muted = not it.is_muted) }
