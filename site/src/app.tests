@@ -1,8 +1,8 @@
 import test_tabs { BrowserTab, css, open_tab, role, wait }
 import ./eyes { Seen, grid, ostia_design, shapes_in, shapes_of }
-import ./player { flip_at, position, reflected, right_hinge, slide_to, tally }
+import ./player { Earplugs, flip_at, position, reflected, right_hinge, slide_to, tally }
 
-with test_tabs
+with test_tabs, Speaker = Earplugs {}
 
 test "the tiles in the wall and the dabs in its gaps make up the design" {
   tab = open_tab("/")

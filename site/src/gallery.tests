@@ -1,9 +1,10 @@
 import test_tabs { css, open_blank_tab, open_tab, role, wait }
 import ./eyes { grid, ostia_design, shapes_in }
 import ./levels { Level }
-import ./player { flip_at, play_blindly, play_perfectly, position, right_hinge, tally }
+import ./player { Earplugs, flip_at, play_blindly, play_perfectly, position, right_hinge, tally }
+import ./sound { Speaker }
 
-with test_tabs
+with test_tabs, Speaker = Earplugs {}
 
 test "a finished border hangs in the gallery with its mistakes, until a better one is made" {
   set_time_limit(120s)

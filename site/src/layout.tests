@@ -1,4 +1,5 @@
-// These need a real browser, since they measure where things are on the screen.
+// These need a real browser, since they measure where things are on the screen. They use the real
+// speaker too.
 import test_tabs { BrowserTab, css, open_tab, wait }
 
 with test_tabs
@@ -39,4 +40,11 @@ test "the wall and the button fit the window together, even while the sheet is t
     expect box.x >= 0.0 and box.x + box.width <= F64(width)
     expect box.y >= 0.0 and box.y + box.height <= F64(height)
   }
+}
+
+test "pressing things at random never breaks the page" {
+  set_time_limit(120s)
+  tab = open_tab("/")
+  tab.set_frame_rate(10)
+  tab.run_random_steps(60)
 }

@@ -77,7 +77,7 @@ pub fn Mosaic.flipped(self, sheet: Size, hinge: Size) -> Mosaic {
   claim result.columns == @columns and result.homes == @homes and result.rows.size == @rows.size
   claim every index, row in @rows { is_flip(row, result.rows[index], sheet, hinge) }
 
-  Mosaic { columns: @columns, homes: @homes, rows: @rows.map(row => row.flipped(sheet, hinge)) }
+  Mosaic { ..copy self, rows: @rows.map(row => row.flipped(sheet, hinge)) }
 }
 
 pub spec fn Mosaic.has_design(self, design: Design) -> Bool {

@@ -1,6 +1,8 @@
 // Plays the game in a tab, knowing only what's drawn there.
 import test_tabs { BrowserTab, css, role, wait }
 import ./eyes { Seen, number, shapes_in }
+import ./sound { Speaker }
+import ./tunes { Note }
 
 // How many columns the sheet's leading edge has traveled.
 pub fn position(tab: BrowserTab, rows: Int = 4) -> F64 {
@@ -69,4 +71,12 @@ pub fn play_blindly(tab: BrowserTab) -> Int {
   }
 
   panic("the border was never finished")
+}
+
+// The real speaker needs Chromium, where a whole game takes five times as long to test.
+pub data Earplugs {}
+
+pub Earplugs is Speaker {
+  fn wake(self) {}
+  fn play(self, _notes: [Note]) {}
 }

@@ -1,12 +1,5 @@
 import test_tabs { open_tab }
-import ./player { flip_at, right_hinge, tally }
-
-type Earplugs {}
-
-Earplugs is Speaker {
-  fn wake(self) {}
-  fn play(self, _notes: [Note]) {}
-}
+import ./player { Earplugs, flip_at, right_hinge, tally }
 
 test "a flip thuds and has a note for each tile, until it's muted"
     with test_tabs, Speaker = Earplugs {} {

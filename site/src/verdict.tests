@@ -1,8 +1,9 @@
 import test_tabs { css, open_tab, role }
 import ./eyes { grid, ostia_design, shapes_in, shapes_of }
-import ./player { play_blindly, play_perfectly, tally }
+import ./player { Earplugs, play_blindly, play_perfectly, tally }
+import ./sound { Speaker }
 
-with test_tabs
+with test_tabs, Speaker = Earplugs {}
 
 test "four well-timed flips make Ostia's design, and lead on to the next wall" {
   tab = open_tab("/")
