@@ -37,6 +37,7 @@ main > header { grid-area: header; display: flex; align-items: center; min-heigh
 h1 { margin: 0 auto 0 0; font-size: 1rem; letter-spacing: 0.16em; text-transform: uppercase; color: var(--primary-text) }
 .panel h2 { margin: 0; font: 600 2.6rem/1.1 var(--font-heading) }
 .buttons button:not(.primary, :hover, [aria-pressed="true"]) { background: light-dark(#fff9, #fff2) }
+header button[aria-pressed="true"] { color: var(--primary-text); background: light-dark(#fffa, #fff2) }
 hgroup p { margin: 0; color: var(--faded) }
 
 /* In a short window the panel scrolls, and the wall stays in view. */

@@ -169,3 +169,14 @@ test "a later wall is slow and guided only if that's chosen, and the choice is r
   tab.reload()
   expect tab.attribute("Slow and guided", "aria-pressed") == "true"
 }
+
+test "flipping again in the same place finds no room, and changes nothing but the count" {
+  tab = open_tab("/")
+  tab.click("Start")
+  flip_at(tab, right_hinge(tab) + 1)
+  before = (shapes_in(tab, ".wall .laid"), shapes_in(tab, ".sheet"))
+  tab.press("space")
+  wait(1s)
+  expect (shapes_in(tab, ".wall .laid"), shapes_in(tab, ".sheet")) == before
+  expect tab.is_visible("No room there. The whole sheet rides back.") and tally(tab)[2] == 2
+}

@@ -21,7 +21,7 @@ pub fn Level.next(self) -> Level? { Level.all.get(Int(self) + 1) }
 // What to look out for, which is shown until the first flip.
 pub table advice(level: Level) -> Str {
   :ostia      => "The sheet turns over its pink edge, like a page. It lands mirrored, so flip when the pink outline fits a gap exactly."
-  :knossos    => "The chevrons on the paper point backward. Whatever rides nearest the pink edge lands nearest it too."
+  :knossos    => "Find the gap that's the sheet's mirror image, and flip just as the pink edge reaches its first empty cell."
   :athens     => "The gaps come in mirror pairs. The one that looks just like your sheet is the wrong one."
   :pompeii    => "These sheets have blank paper in front. Flip one column early for each blank column."
   :carthage   => "Two sheets share each gap. Match the dabs of paint to see which half is yours."

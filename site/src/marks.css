@@ -1,7 +1,7 @@
 .cross { fill: none; stroke-linecap: round; stroke-linejoin: round }
 .under { stroke: white; stroke-width: 8 }
 .over { stroke: #e0115f; stroke-width: 4 }
-.guide { fill: #ff4f8b22; stroke: #ff6fa0; stroke-width: 3; stroke-linejoin: round }
+.guide { fill: none; stroke: #ff6fa0; stroke-width: 3; stroke-linejoin: round }
 .gleam { fill: #fffbe0; opacity: 0; animation: gleam 1.1s ease-in }
 .fresh { opacity: 0; animation: linger 3s }
 
