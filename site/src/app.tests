@@ -43,6 +43,7 @@ test "a mistimed flip lands mirrored, and the tiles that find no room ride back"
   wrong = stuck.count(tile => Char(ostia_design()[tile.row][tile.column]) != tile.letter)
   expect grid(shapes_in(tab, ".wall .laid")) == grid(before + stuck)
   expect grid(shapes_in(tab, ".sheet") + reflected(stuck, hinge)) == grid(sheet)
+  expect shapes_of(tab, css(".fresh .over"), 'x', 4).size == wrong
   expect wrong > 0 and tally(tab) == [108 - stuck.size, wrong, 1]
   expect tab.is_visible("{stuck.size} tiles stuck, {wrong} wrong. {27 - stuck.size} ride back.")
 }
@@ -68,6 +69,18 @@ test "a double click on Start doesn't flip" {
   tab.double_click("Start")
   wait(2s)
   expect position(tab) > 5.0 and tally(tab) == [108, 0, 0]
+}
+
+test "a long press on Flip doesn't flip again as it's let go" {
+  tab = open_tab("/")
+  tab.click("Start")
+  wait(1s)
+  tab.hover("Flip")
+  tab.pointer_down()
+  wait(1s)
+  tab.pointer_up()
+  wait(1s)
+  expect tally(tab)[2] == 1
 }
 
 test "a key that's held down flips only once" {
