@@ -15,10 +15,21 @@ pub data Portfolio { works: List<Work> = [] }
 Portfolio is Json
 
 pub fn Portfolio.best(self, level: Level) -> Work? {
+  claim if result is some(work) { work.level == level and @works.has(work) }
+  claim (result is none) == every work in @works { work.level != level }
+
   @works.first_where(work => work.level == level)
 }
 
 pub fn Portfolio.offer(edit self, work: Work) {
+  // A wall's first border is always taken, and a later one exactly when it's better.
+  claim @best(work.level) == match old @best(work.level) {
+    some(kept) if not work.score.beats(kept.score) => kept
+    else => work
+  }
+
+  claim every level: Level { level == work.level or @best(level) == old @best(level) }
+
   // A saved border is only ever given up for a better one of the same wall.
   claim every kept in old @works {
     @works.has(kept)
@@ -34,6 +45,12 @@ pub fn Portfolio.offer(edit self, work: Work) {
 
 // The first wall that hasn't been finished, or else the first with the fewest stars.
 pub fn Portfolio.next_level(self) -> Level {
+  claim every level: Level {
+    if @best(result) is some(chosen) {
+      @best(level) is some(other) and chosen.score.stars() <= other.score.stars()
+    }
+  }
+
   Level.all.min_by(level => @best(level)?.score.stars() else -1) else panic("there are no walls")
 }
 

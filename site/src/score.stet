@@ -9,18 +9,26 @@ Score is Json
 pub fn Score.percent(self) -> Int {
   claim 0 <= result <= 100
   claim (result == 100) == (@wrong == 0)
+  claim result * @tiles <= 100 * (@tiles - @wrong) < (result + 1) * @tiles
 
   100 * (@tiles - @wrong) / @tiles
 }
 
 pub fn Score.stars(self) -> Int {
+  claim 0 <= result <= 3
   claim (result == 3) == (@wrong == 0)
+  claim (result >= 2) == (10 * @wrong <= @tiles)
+  claim (result >= 1) == (10 * @wrong <= 3 * @tiles)
 
   stars_for(@percent())
 }
 
 // Fewer wrong tiles win, and then fewer flips.
-pub fn Score.beats(self, other: Score) -> Bool { (@wrong, @flips) < (other.wrong, other.flips) }
+pub fn Score.beats(self, other: Score) -> Bool {
+  claim result == if @wrong == other.wrong { @flips < other.flips } else { @wrong < other.wrong }
+
+  (@wrong, @flips) < (other.wrong, other.flips)
+}
 
 table stars_for(percent: Int) -> Int {
   100     => 3
