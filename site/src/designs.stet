@@ -6,7 +6,13 @@ import ./mosaic { Design }
 // With this many columns for each row, the tiles come out nearly square.
 const columns_per_row = 12
 
-pub fn design(level: Level) -> Design {
+// The build works these out, so a motif that has a stray letter or doesn't go evenly around stops
+// it.
+const all_designs: List<Design> = Level.all.map(repeat_motif)
+
+pub fn design(level: Level) -> Design { all_designs[Int(level)] }
+
+fn repeat_motif(level: Level) -> Design {
   lines = motif(level).lines()
   columns = lines.size * columns_per_row
   rows = lines.map(line => {

@@ -66,11 +66,17 @@ test "a flip that's in midair doesn't land on the next wall" {
   expect tab.is_visible(role(:button, "Flip")) and tally(tab) == [170, 0, 0]
 }
 
-test "a save that can't be used leaves its wall half finished" {
+test "a save that can't be used leaves its wall half finished, and makes way for a new border" {
+  set_time_limit(120s)
   tab = open_blank_tab()
   too_short =
     `{"works":[{"level":"ostia","score":{"tiles":9,"wrong":0,"flips":4},"tiles":["red"]}]}`
   tab.store(:local, "portfolio", each("nonsense", too_short))
   tab.visit("/")
   expect shapes_in(tab, ".choice-ostia .laid").size == 84
+  expect tab.count(css(".gallery .earned")) == 0 and tab.texts(css("h2")) == ["Ostia"]
+
+  play_perfectly(tab)
+  tab.reload()
+  expect grid(shapes_in(tab, ".choice-ostia .laid")) == ostia_design()
 }

@@ -15,13 +15,15 @@ pub data Portfolio { works: List<Work> = [] }
 Portfolio is Json
 
 pub fn Portfolio.best(self, level: Level) -> Work? {
-  claim if result is some(work) { work.level == level and @works.has(work) }
-  claim (result is none) == every work in @works { work.level != level }
+  claim if result is some(work) { work.level == level and work.fits() and @works.has(work) }
+  claim (result is none) == every work in @works { work.level != level or not work.fits() }
 
-  @works.first_where(work => work.level == level)
+  @works.first_where(work => work.level == level and work.fits())
 }
 
 pub fn Portfolio.offer(edit self, work: Work) {
+  require work.fits()
+
   // A wall's first border is always taken, and a later one exactly when it's better.
   claim @best(work.level) == match old @best(work.level) {
     some(kept) if not work.score.beats(kept.score) => kept
@@ -36,7 +38,7 @@ pub fn Portfolio.offer(edit self, work: Work) {
       or (kept.level == work.level and work.score.beats(kept.score) and @works.has(work))
   }
 
-  if @works.find_where(kept => kept.level == work.level) is some(at) {
+  if @works.find_where(kept => kept.level == work.level and kept.fits()) is some(at) {
     if work.score.beats(@works[at].score) { @works[at] = work }
   } else {
     @works.push(work)
@@ -52,6 +54,13 @@ pub fn Portfolio.next_level(self) -> Level {
   }
 
   Level.all.min_by(level => @best(level)?.score.stars() else -1) else panic("there are no walls")
+}
+
+// A save that was edited, or made by another version of the page, may not have a tile for each
+// cell. The gallery keeps such a save, but passes over it.
+pub fn Work.fits(self) -> Bool {
+  design = designs.design(@level)
+  @tiles.size == design.rows.size * design.columns
 }
 
 // Returns none if what was saved doesn't fit the wall.

@@ -23,3 +23,10 @@ test "the game opens on the first unfinished wall, and then on the first with th
 
   expect portfolio.next_level() == :pompeii
 }
+
+test "a save with too few tiles doesn't keep out a real border, however well it scored" {
+  var portfolio = Portfolio { works: [Work { ..work_on(:ostia, 0), tiles: [:red] }] }
+  expect portfolio.best(:ostia) is none
+  portfolio.offer(work_on(:ostia, 50))
+  expect portfolio.best(:ostia) == work_on(:ostia, 50)
+}
