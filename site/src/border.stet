@@ -2,6 +2,7 @@
 import ./colors { Color }
 import ./mosaic { Mosaic }
 import ./ring { Ring }
+import ./row { Row }
 
 // `wanted` is the design's color, and `laid` is the color of the tile that's there, if any.
 pub data Cell { row: Int, column: Int, wanted: Color, laid: Color? }
@@ -9,15 +10,28 @@ pub data Cell { row: Int, column: Int, wanted: Color, laid: Color? }
 pub data Border { ring: Ring, cells: List<Cell> }
 
 pub fn border_of(mosaic: Mosaic) -> Border {
+  claim result.shows(mosaic)
+
   var cells = List<Cell>()
   for index, row in mosaic.rows {
-    for column, original in row.tiles {
-      tile = row.tiles.first_where(tile => tile.place == :wall(column))
-      cells.push(Cell { row: index, column, wanted: original.color, laid: tile?.color })
+    invariant cells.size == index * mosaic.columns
+    invariant every i, cell in cells {
+      cell.shows(mosaic) and i == cell.row * mosaic.columns + cell.column
     }
+
+    cells.append(cells_of(row, index))
   }
 
   Border { ring: Ring { columns: mosaic.columns, rows: mosaic.rows.size }, cells }
+}
+
+fn cells_of(row: Row, index: Int) -> List<Cell> {
+  List.filled_by(row.tiles.size, column => Cell {
+    row: index,
+    column,
+    wanted: row.tiles[column].color,
+    laid: row.color_at(column),
+  })
 }
 
 // Any tile of the design's color is right, wherever it was cut from.
@@ -26,3 +40,20 @@ pub fn Cell.is_wrong(self) -> Bool { @laid is some(color) and color != @wanted }
 pub fn Border.wrong_count(self) -> Int { @cells.count(cell => cell.is_wrong()) }
 
 pub fn Border.gap_count(self) -> Int { @cells.count(cell => cell.laid is none) }
+
+// Whether this has each of the mosaic's cells just once, a row at a time.
+pub spec fn Border.shows(self, mosaic: Mosaic) -> Bool {
+  @ring.columns == mosaic.columns
+    and @ring.rows == mosaic.rows.size
+    and @cells.size == mosaic.rows.size * mosaic.columns
+    and every i, cell in @cells {
+      cell.shows(mosaic) and i == cell.row * mosaic.columns + cell.column
+    }
+}
+
+pub spec fn Cell.shows(self, mosaic: Mosaic) -> Bool {
+  0 <= @row < mosaic.rows.size
+    and 0 <= @column < mosaic.columns
+    and @wanted == mosaic.rows[@row].tiles[@column].color
+    and @laid == mosaic.rows[@row].color_at(@column)
+}

@@ -68,6 +68,10 @@ pub fn Mosaic.top_sheet(self) -> Size? {
 }
 
 fn Mosaic.has_tiles_on(self, sheet: Size) -> Bool {
+  claim result == any row in @rows {
+    any tile in row.tiles { tile.place is :paper(owner, _) and owner == sheet }
+  }
+
   @rows.any(row => row.tiles.any(tile => tile.sheet() == sheet))
 }
 

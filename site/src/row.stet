@@ -65,11 +65,28 @@ pub fn Row.cut(design: [Color], owners: [Size?], hinges: [Size]) -> Row {
 
 // The sheet that the tile is on, or none if it's in the wall.
 pub fn Tile.sheet(self) -> Size? {
+  claim match @place {
+    :wall(_) => result is none
+    :paper(sheet, _) => result == sheet
+  }
+
   if @place is :paper(sheet, _) { sheet } else { none }
 }
 
 pub fn Row.is_free(self, column: Size) -> Bool {
+  claim result == every tile in @tiles { tile.place != :wall(column) }
+
   not @tiles.any(tile => tile.place == :wall(column))
+}
+
+// The color of the tile that's in this cell of the wall, or none if it's a gap.
+pub fn Row.color_at(self, column: Size) -> Color? {
+  claim (result is none) == @is_free(column)
+  claim every tile in @tiles {
+    if tile.place == :wall(column) { result == tile.color }
+  }
+
+  @tiles.first_where(tile => tile.place == :wall(column))?.color
 }
 
 // Turns a sheet over at a hinge. Its tiles stick wherever they come down on an empty cell.
