@@ -1,5 +1,6 @@
 // Reads a mosaic the way that someone standing in front of it would.
 import ./colors { Color }
+import ./counting { row_counts_agree }
 import ./mosaic { Mosaic }
 import ./ring { Ring }
 import ./row { Row }
@@ -12,6 +13,10 @@ pub data Border { ring: Ring, cells: List<Cell> }
 pub fn border_of(mosaic: Mosaic) -> Border {
   claim result.shows(mosaic)
 
+  // The page shows these two as "On paper" and "Wrong".
+  claim result.gap_count() == mosaic.loose_count()
+  claim result.wrong_count() == mosaic.misplaced_count()
+
   var cells = List<Cell>()
   for index, row in mosaic.rows {
     invariant cells.size == index * mosaic.columns
@@ -19,6 +24,12 @@ pub fn border_of(mosaic: Mosaic) -> Border {
       cell.shows(mosaic) and i == cell.row * mosaic.columns + cell.column
     }
 
+    invariant cells.count(cell => cell.laid is none)
+      == mosaic.rows[..index].sum(done => done.loose_count())
+    invariant cells.count(cell => cell.is_wrong())
+      == mosaic.rows[..index].sum(done => done.misplaced_count())
+
+    proof row_counts_agree(row, cells_of(row, index))
     cells.append(cells_of(row, index))
   }
 

@@ -101,3 +101,8 @@ pub spec fn Mosaic.has_laid_sheets_before(self, first: Int) -> Bool {
 pub spec fn Mosaic.is_on_course(self) -> Bool {
   every row in @rows { row.is_on_course(@homes) }
 }
+
+// How many tiles are on paper, on all the sheets together.
+pub spec fn Mosaic.loose_count(self) -> Int { @rows.sum(row => row.loose_count()) }
+
+pub spec fn Mosaic.misplaced_count(self) -> Int { @rows.sum(row => row.misplaced_count()) }

@@ -152,6 +152,15 @@ pub spec fn Row.is_all_laid(self) -> Bool {
   every tile in @tiles { tile.sheet() is none }
 }
 
+pub spec fn Row.loose_count(self) -> Int { @tiles.count(tile => tile.place is :paper(_, _)) }
+
+// Whether the tile is in the wall, in a cell where the design has another color.
+pub spec fn Row.is_misplaced(self, tile: Tile) -> Bool {
+  tile.place is :wall(column) and column < @tiles.size and tile.color != @tiles[column].color
+}
+
+pub spec fn Row.misplaced_count(self) -> Int { @tiles.count(tile => @is_misplaced(tile)) }
+
 spec fn column_key(tile: Tile) -> Int {
   if tile.place is :wall(column) { column } else { -1 }
 }
