@@ -106,3 +106,19 @@ pub spec fn Mosaic.is_on_course(self) -> Bool {
 pub spec fn Mosaic.loose_count(self) -> Int { @rows.sum(row => row.loose_count()) }
 
 pub spec fn Mosaic.misplaced_count(self) -> Int { @rows.sum(row => row.misplaced_count()) }
+
+pub spec fn Mosaic.count_on(self, sheet: Size) -> Int { @rows.sum(row => row.count_on(sheet)) }
+
+// Whether all that has happened since `earlier` is that some tiles went from paper to the wall.
+pub spec fn Mosaic.follows_from(self, earlier: Mosaic) -> Bool {
+  @columns == earlier.columns
+    and @homes == earlier.homes
+    and @rows.size == earlier.rows.size
+    and every index, row in @rows {
+      every i, tile in row.tiles {
+        was = earlier.rows[index].tiles[i]
+        tile.color == was.color
+          and (tile.place == was.place or (was.place is :paper(_, _) and tile.place is :wall(_)))
+      }
+    }
+}

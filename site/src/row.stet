@@ -154,6 +154,8 @@ pub spec fn Row.is_all_laid(self) -> Bool {
 
 pub spec fn Row.loose_count(self) -> Int { @tiles.count(tile => tile.place is :paper(_, _)) }
 
+pub spec fn Row.count_on(self, sheet: Size) -> Int { @tiles.count(tile => tile.sheet() == sheet) }
+
 // Whether the tile is in the wall, in a cell where the design has another color.
 pub spec fn Row.is_misplaced(self, tile: Tile) -> Bool {
   tile.place is :wall(column) and column < @tiles.size and tile.color != @tiles[column].color
