@@ -12,6 +12,7 @@ pub data Border { ring: Ring, cells: List<Cell> }
 
 pub fn border_of(mosaic: Mosaic) -> Border {
   claim result.shows(mosaic)
+  claim every cell: Cell { result.cells.has(cell) == cell.shows(mosaic) }
 
   // The page shows these two as "On paper" and "Wrong".
   claim result.gap_count() == mosaic.loose_count()
@@ -24,10 +25,18 @@ pub fn border_of(mosaic: Mosaic) -> Border {
       cell.shows(mosaic) and i == cell.row * mosaic.columns + cell.column
     }
 
+    invariant every cell: Cell {
+      if cell.shows(mosaic) and cell.row < index { cells.has(cell) }
+    }
+
     invariant cells.count(cell => cell.laid is none)
       == mosaic.rows[..index].sum(done => done.loose_count())
     invariant cells.count(cell => cell.is_wrong())
       == mosaic.rows[..index].sum(done => done.misplaced_count())
+
+    prove every cell: Cell {
+      if cell.shows(mosaic) and cell.row == index { cells_of(row, index)[cell.column] == cell }
+    }
 
     proof row_counts_agree(row, cells_of(row, index))
     cells.append(cells_of(row, index))
@@ -43,6 +52,40 @@ fn cells_of(row: Row, index: Int) -> List<Cell> {
     wanted: row.tiles[column].color,
     laid: row.color_at(column),
   })
+}
+
+// The cells that were gaps, and now have a tile.
+pub fn newly_filled(earlier: Mosaic, later: Mosaic) -> List<Cell> {
+  proved require later.follows_from(earlier)
+  claim every cell: Cell {
+    result.has(cell) == (cell.shows(later) and not cell.shows(earlier))
+  }
+
+  claim result.size == earlier.loose_count() - later.loose_count()
+  claim result.count(cell => cell.is_wrong()) == later.misplaced_count() - earlier.misplaced_count()
+
+  (before, after) = (border_of(earlier).cells, border_of(later).cells)
+  prove every i, cell in after {
+    cell.row == before[i].row and cell.column == before[i].column
+  }
+
+  prove every i, cell in after {
+    cell == before[i] or (before[i].laid is none and cell.laid is not none)
+  }
+
+  prove every i, cell in after { (cell == before[i]) == cell.shows(earlier) }
+  var filled = List<Cell>()
+  for i, cell in after {
+    invariant filled == after[..i].filter(it => not it.shows(earlier))
+    invariant filled.size
+      == before[..i].count(it => it.laid is none) - after[..i].count(it => it.laid is none)
+    invariant filled.count(it => it.is_wrong())
+      == after[..i].count(it => it.is_wrong()) - before[..i].count(it => it.is_wrong())
+
+    if cell != before[i] { filled.push(cell) }
+  }
+
+  filled
 }
 
 // Any tile of the design's color is right, wherever it was cut from.

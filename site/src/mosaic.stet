@@ -80,6 +80,7 @@ pub fn Mosaic.flipped(self, sheet: Size, hinge: Size) -> Mosaic {
   require hinge < @columns
   claim result.columns == @columns and result.homes == @homes and result.rows.size == @rows.size
   claim every index, row in @rows { is_flip(row, result.rows[index], sheet, hinge) }
+  claim @loose_count() - result.loose_count() == @count_on(sheet) - result.count_on(sheet)
 
   Mosaic { ..copy self, rows: @rows.map(row => row.flipped(sheet, hinge)) }
 }

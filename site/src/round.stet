@@ -1,5 +1,5 @@
 // One attempt at a wall: which sheet is in hand, and what its flips have done.
-import ./border { Border, Cell, border_of }
+import ./border { Border, Cell, border_of, newly_filled }
 import ./colors { Color }
 import ./mosaic { Mosaic }
 import ./score { Score }
@@ -71,17 +71,15 @@ pub fn Round.slap(edit self, hinge: Int) {
     none => identical(self, old self)
   }
 
-  sheet = @in_hand else return
-  before = @border().cells
-  @mosaic = @mosaic.flipped(sheet, hinge.floor_mod(@mosaic.columns))
-  @flips += 1
-
-  var stuck = List<Cell>()
-  for i, cell in @border().cells {
-    if cell != before[i] { stuck.push(cell) }
+  claim if old @in_hand is some(sheet) {
+    @last_landing is some(landing) and landing.reports(old @mosaic, @mosaic, sheet)
   }
 
-  @last_landing = Landing { stuck, returned: @tiles_on(sheet).size }
+  sheet = @in_hand else return
+  before = @mosaic
+  @mosaic = @mosaic.flipped(sheet, hinge.floor_mod(@mosaic.columns))
+  @flips += 1
+  @last_landing = Landing { stuck: newly_filled(before, @mosaic), returned: @tiles_on(sheet).size }
 }
 
 // Brings the sheet back for another pass, or takes the next one if it's bare.
@@ -117,4 +115,14 @@ pub spec fn Glued.is_on(self, mosaic: Mosaic, sheet: Size) -> Bool {
       and owner == sheet
       and depth == @depth
   }
+}
+
+// Whether this is a true account of a flip. Each of the sheet's tiles stuck or rode back.
+pub spec fn Landing.reports(self, before: Mosaic, after: Mosaic, sheet: Size) -> Bool {
+  @returned == after.count_on(sheet)
+    and @stuck.size + @returned == before.count_on(sheet)
+    and @wrong_count() == after.misplaced_count() - before.misplaced_count()
+    and every cell: Cell {
+      @stuck.has(cell) == (cell.shows(after) and not cell.shows(before))
+    }
 }

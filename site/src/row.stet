@@ -93,6 +93,7 @@ pub fn Row.color_at(self, column: Size) -> Color? {
 pub fn Row.flipped(self, sheet: Size, hinge: Size) -> Row {
   require hinge < @tiles.size
   claim is_flip(self, result, sheet, hinge)
+  claim @loose_count() - result.loose_count() == @count_on(sheet) - result.count_on(sheet)
 
   Row { tiles: @tiles.map(tile => Tile { ..tile, place: @place_after(tile.place, sheet, hinge) }) }
 }
