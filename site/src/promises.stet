@@ -1,6 +1,8 @@
 // What a player can count on, stated from their side. Nothing here runs, and all of it is proved.
+import ./border { Cell }
 import ./mosaic { Design, Mosaic, Stencil }
-import ./row { gaps_match_loose_tiles }
+import ./round { Glued, Round }
+import ./row { gaps_match_loose_tiles, is_flip, landing }
 
 // A tile that sticks is as far in front of the hinge as it was behind it, in the same row.
 pub proof fn flips_mirror(before: Mosaic, sheet: Size, hinge: Size, row: Size, tile: Size) {
@@ -11,6 +13,79 @@ pub proof fn flips_mirror(before: Mosaic, sheet: Size, hinge: Size, row: Size, t
       and after.rows[row].tiles[tile].place is :wall(column) {
     (column - hinge).floor_mod(before.columns) == depth
   }
+}
+
+// The same rule, on the two lists that the page draws. A tile that comes down on a gap leaves the
+// sheet and shows there, and one that comes down on another tile rides back.
+pub proof fn drawn_tiles_land_mirrored(
+  before: Round,
+  sheet: Size,
+  hinge: Int,
+  tile: Glued,
+  cell: Cell,
+) {
+  require before.in_hand == sheet
+  require before.tiles_on(sheet).has(tile) and before.border().cells.has(cell)
+  require comes_down_on(tile, cell, hinge, before.mosaic.columns)
+
+  spec after = slapped(before, hinge)
+  claim after.border().cells.has(Cell { ..cell, laid: cell.laid else tile.color })
+  claim after.tiles_on(sheet).has(tile) == (cell.laid is not none)
+
+  columns = before.mosaic.columns
+  prove tile.is_on(before.mosaic, sheet) and cell.shows(before.mosaic)
+  prove 0 <= tile.depth < columns
+  prove cell.column == landing(hinge.floor_mod(columns), tile.depth, columns)
+  prove is_flip(
+    before.mosaic.rows[cell.row],
+    after.mosaic.rows[cell.row],
+    sheet,
+    hinge.floor_mod(columns),
+  )
+  prove Cell { ..cell, laid: cell.laid else tile.color }.shows(after.mosaic)
+  prove tile.is_on(after.mosaic, sheet) == (cell.laid is not none)
+}
+
+// A cell that no tile comes down on looks just as it did.
+pub proof fn other_cells_are_untouched(before: Round, sheet: Size, hinge: Int, cell: Cell) {
+  require before.in_hand == sheet and before.border().cells.has(cell)
+  require every tile in before.tiles_on(sheet) {
+    not comes_down_on(tile, cell, hinge, before.mosaic.columns)
+  }
+
+  spec after = slapped(before, hinge)
+  claim after.border().cells.has(cell)
+
+  columns = before.mosaic.columns
+  prove cell.shows(before.mosaic)
+  prove every tile in before.mosaic.rows[cell.row].tiles {
+    if tile.place is :paper(owner, depth) and owner == sheet {
+      glued = Glued { row: cell.row, depth, color: tile.color }
+      before.tiles_on(sheet).has(glued)
+        and not comes_down_on(glued, cell, hinge, columns)
+        and landing(hinge.floor_mod(columns), depth, columns) != cell.column
+    }
+  }
+
+  prove is_flip(
+    before.mosaic.rows[cell.row],
+    after.mosaic.rows[cell.row],
+    sheet,
+    hinge.floor_mod(columns),
+  )
+  prove cell.shows(after.mosaic)
+}
+
+// Whether the cell is as far in front of the hinge as the tile is behind it, on any lap.
+spec fn comes_down_on(tile: Glued, cell: Cell, hinge: Int, columns: Int) -> Bool {
+  require columns > 0
+
+  cell.row == tile.row and cell.column == (hinge + tile.depth).floor_mod(columns)
+}
+
+fn slapped(take round: Round, hinge: Int) -> Round {
+  round.slap(hinge)
+  round
 }
 
 // Once a tile is in the wall, no flip moves it or changes its color, however wrong that is.

@@ -31,6 +31,7 @@ pub fn Round.new(dealt: Mosaic) -> Round {
 
 pub fn Round.border(self) -> Border {
   claim result.shows(@mosaic)
+  claim every cell: Cell { result.cells.has(cell) == cell.shows(@mosaic) }
   claim result.gap_count() == @mosaic.loose_count()
   claim result.wrong_count() == @mosaic.misplaced_count()
 
