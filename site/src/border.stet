@@ -1,7 +1,7 @@
 // Reads a mosaic the way that someone standing in front of it would.
 import ./colors { Color }
 import ./counting { row_counts_agree }
-import ./mosaic { Mosaic }
+import ./mosaic { Design, Mosaic }
 import ./ring { Ring }
 import ./row { Row }
 
@@ -110,4 +110,17 @@ pub spec fn Cell.shows(self, mosaic: Mosaic) -> Bool {
     and 0 <= @column < mosaic.columns
     and @wanted == mosaic.rows[@row].tiles[@column].color
     and @laid == mosaic.rows[@row].color_at(@column)
+}
+
+// Whether this has the design's cells, a row at a time, whatever is laid in them.
+pub spec fn Border.has_design(self, design: Design) -> Bool {
+  @ring.columns == design.columns
+    and @ring.rows == design.rows.size
+    and @cells.size == design.rows.size * design.columns
+    and every i, cell in @cells {
+      0 <= cell.row < design.rows.size
+        and 0 <= cell.column < design.columns
+        and i == cell.row * design.columns + cell.column
+        and cell.wanted == design.rows[cell.row][cell.column]
+    }
 }

@@ -7,6 +7,8 @@ import ./mosaic { Design, Mosaic, Span, Stencil }
 
 // The same level and seed always give the same cut.
 pub fn deal(level: Level, seed: Int) -> Mosaic {
+  claim result.has_design(designs.design(level)) and result.is_on_course()
+
   var rng = random.new(seed)
   design = designs.design(level)
   Mosaic.cut(design, stencils_for(level, design, edit rng))

@@ -38,8 +38,11 @@ test "every later wall can be made flawless from what's drawn" {
   level = Level.all[each(1..8)]
   tab = open_tab("/")
   tab.click(level.title)
-  play_perfectly(tab, rows: if level is :alexandria | :antioch { 6 } else { 5 })
+  rows = if level is :alexandria | :antioch { 6 } else { 5 }
+  play_perfectly(tab, rows: rows)
   expect tab.is_visible("Flawless!")
+  hung = shapes_in(tab, ".choice-{level.name} .laid", rows: rows)
+  expect hung.size == 12 * rows * rows and hung == shapes_in(tab, ".wall .laid", rows: rows)
 }
 
 test "leaving a wall that's under way asks first, and waits for the answer" {

@@ -108,10 +108,9 @@ fn advance(seconds: F64) {
 
 fn finish() {
   @phase = :finished
-  tiles = @border.cells.filter_map(cell => cell.laid)
-  score = @round.score()
-  saved.offer(Work { level: @level, score, tiles })
-  sound_out(tunes.fanfare(score.stars()))
+  work = Work(@level, @round)
+  saved.offer(work)
+  sound_out(tunes.fanfare(work.score.stars()))
 }
 
 fn sound_out(notes: [Note]) {

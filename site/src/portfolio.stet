@@ -5,6 +5,7 @@ import ./colors { Color }
 import ./designs
 import ./levels { Level }
 import ./mosaic { Mosaic }
+import ./round { Round }
 import ./score { Score }
 
 // `tiles` has each cell's color, a row at a time.
@@ -56,6 +57,18 @@ pub fn Portfolio.next_level(self) -> Level {
   Level.all.min_by(level => @best(level)?.score.stars() else -1) else panic("there are no walls")
 }
 
+// The copy of a finished round that's saved.
+pub fn Work.new(level: Level, round: Round) -> Work {
+  require round.in_hand is none
+  claim result.level == level and result.score == round.score()
+  claim result.tiles.size == round.border().cells.size
+  claim every i, cell in round.border().cells { cell.laid == result.tiles[i] }
+
+  cells = round.border().cells
+  prove every cell in cells { cell.laid is not none }
+  Work { level, score: round.score(), tiles: cells.map(cell => cell.laid else never) }
+}
+
 // A save that was edited, or made by another version of the page, may not have a tile for each
 // cell. The gallery keeps such a save, but passes over it.
 pub fn Work.fits(self) -> Bool {
@@ -65,6 +78,12 @@ pub fn Work.fits(self) -> Bool {
 
 // Returns none if what was saved doesn't fit the wall.
 pub fn Work.border(self) -> Border? {
+  claim (result is not none) == @fits()
+  claim if result is some(border) {
+    border.has_design(designs.design(@level))
+      and every i, cell in border.cells { cell.laid == @tiles[i] }
+  }
+
   var border = border_of(Mosaic.cut(designs.design(@level), []))
   if @tiles.size != border.cells.size { return none }
   for i, color in @tiles { border.cells[i].laid = color }

@@ -1,3 +1,5 @@
+import ./cutter
+
 // The gallery goes by the score, so these all have the design's own tiles.
 fn work_on(level: Level, wrong: Size, flips: Int = 9) -> Work {
   tiles = designs.design(level).rows.flat_map(colors => colors)
@@ -29,4 +31,27 @@ test "a save with too few tiles doesn't keep out a real border, however well it 
   expect portfolio.best(:ostia) is none
   portfolio.offer(work_on(:ostia, 50))
   expect portfolio.best(:ostia) == work_on(:ostia, 50)
+}
+
+// The proofs are about calls that return, so this shows that they do on the real walls.
+test "a botched game ends on every wall, and hangs in the gallery as it was finished" {
+  level = Level.all[each(0..8)]
+  var round = Round(cutter.deal(level, 1))
+  while round.in_hand is not none {
+    round.slap(7 * round.flips)
+    round.lift()
+  }
+
+  var portfolio = Portfolio {}
+  portfolio.offer(Work(level, round))
+  work = portfolio.best(level) else panic("it wasn't kept")
+  expect work.border() == round.border()
+
+  design = designs.design(level).rows.flat_map(colors => colors)
+  var wrong = 0
+  for i, color in work.tiles {
+    if color != design[i] { wrong += 1 }
+  }
+
+  expect wrong > 0 and work.score.wrong == wrong
 }

@@ -1,6 +1,10 @@
 // What a player can count on, stated from their side. Nothing here runs, and all of it is proved.
-import ./border { Cell }
+import json
+import ./border { Border, Cell }
+import ./designs
+import ./levels { Level }
 import ./mosaic { Design, Mosaic, Stencil }
+import ./portfolio { Portfolio, Work }
 import ./round { Glued, Round }
 import ./row { gaps_match_loose_tiles, is_flip, landing }
 
@@ -107,6 +111,35 @@ pub proof fn ends_when_full(mosaic: Mosaic) {
   prove every row in mosaic.rows { row.is_full() == row.is_all_laid() } by {
     gaps_match_loose_tiles(row)
   }
+}
+
+// The gallery draws just the border that the player finished, and its score counts every mistake.
+pub proof fn saved_border_keeps_mistakes(level: Level, round: Round, work: Work, shown: Border?) {
+  require round.in_hand is none and round.dealt.has_design(designs.design(level))
+  require work == Work(level, round) and shown == work.border()
+  claim work.fits() and shown == round.border()
+  claim work.score.wrong == round.mosaic.misplaced_count()
+
+  finished = round.border()
+  prove round.mosaic.has_design(designs.design(level))
+  prove finished.has_design(designs.design(level))
+  prove work.fits()
+  if shown is some(border) {
+    same_tiles_same_border(designs.design(level), border, finished)
+  }
+}
+
+proof fn same_tiles_same_border(design: Design, a: Border, b: Border) {
+  require a.has_design(design) and b.has_design(design)
+  require every i, cell in a.cells { cell.laid == b.cells[i].laid }
+  claim a == b
+
+  prove every i, cell in a.cells { cell.row == b.cells[i].row }
+  prove every i, cell in a.cells { cell == b.cells[i] }
+}
+
+pub proof fn saved_gallery_reads_back(portfolio: Portfolio) {
+  claim json.try_decode<Portfolio>(json.encode(portfolio)) == portfolio
 }
 
 // Whatever the design and the stencils, flipping each sheet once where it was cut gives the design.
