@@ -104,6 +104,22 @@ fn speed(tab: BrowserTab, rows: Int = 4) -> F64 {
   (position(tab, rows: rows) - before).round()
 }
 
+test "the fastest wall offers every joint, even at two frames a second" {
+  tab = open_tab("/")
+  tab.set_frame_rate(2)
+  tab.click("Antioch")
+  tab.click("Start")
+  var joint = 0.0
+  for _ in 0..20 {
+    wait(500ms)
+    next = position(tab, rows: 6).round()
+    expect next == joint or next == joint + 1.0
+    joint = next
+  }
+
+  expect joint >= 12.0
+}
+
 test "the sheet hurries only while the arrow key is held" {
   tab = open_tab("/")
   tab.click("Start")

@@ -2,16 +2,12 @@
 import ./cutter
 import ./levels { Level }
 import ./motion { Motion }
+import ./pace { frame_seconds, pace_for }
 import ./portfolio { Work }
 import ./round { Round }
 import ./saved
 import ./sound { Speaker }
 import ./tunes { Note }
-
-// A frame that comes later than this counts as this many milliseconds, so the sheet never jumps.
-const longest_frame = 100.0
-const hurry_factor = 3.0
-const guided_pace = 2.0
 
 pub type Phase = ready | playing | paused | finished
 
@@ -28,8 +24,7 @@ pub live has_unfinished_work = @round.flips > 0 and @phase != :finished
 // The first wall always has the guide, since that's what teaches the mirror.
 pub live has_guide = saved.settings.is_guided or @level == :ostia
 
-live steady_pace = if saved.settings.is_guided { guided_pace } else { @level.pace }
-live pace = @steady_pace * (if @is_hurrying { hurry_factor } else { 1.0 })
+live pace = pace_for(@level, saved.settings.is_guided, @is_hurrying)
 
 fn new_round(wall: Level) -> Round { Round(cutter.deal(wall, Random.below(1_000_000_000))) }
 
@@ -87,7 +82,7 @@ task animate {
   var last_frame = await Window.next_frame()
   loop {
     now = await Window.next_frame()
-    advance(min(now - last_frame, longest_frame) / 1000.0)
+    advance(frame_seconds(now - last_frame))
     last_frame = now
   }
 }

@@ -14,24 +14,57 @@ pub type Beat = slapped | lifted
 
 // `position` is how many columns the leading edge has traveled from the top.
 pub type Motion { pub readonly position: F64 = 0.0, flip_time: F64? = none, rest_left: F64 = 0.0 }
+  claim 0.0 <= @rest_left <= rest_time
+  claim if @flip_time is some(time) { time >= 0.0 }
 
 pub fn Motion.new() -> Motion { Motion {} }
 
 // The joint nearest the leading edge, which is where a flip would turn.
-pub fn Motion.hinge(self) -> Int { @position.round().to_int() else panic("the sheet is lost") }
+pub fn Motion.hinge(self) -> Int {
+  claim if @is_in_range() { (F64(result) - @position).abs() <= 0.501 }
+
+  @position.round().to_int() else panic("the sheet is lost")
+}
 
 pub fn Motion.is_sliding(self) -> Bool { @flip_time is none and @rest_left == 0.0 }
 
 pub fn Motion.flip(edit self) {
+  claim if (old self).next_beat() is none {
+    @next_beat() == :slapped
+  } else {
+    identical(self, old self)
+  }
+
+  claim if (old self).is_in_range() { @hinge() == (old self).hinge() }
+
   if @flip_time is not none { return }
+  proof rounding_twice(@position)
   @position = @position.round()
   @flip_time = 0.0
 }
 
 // `pace` is in columns a second. However long a step is, a flip has both its beats, in order.
 pub fn Motion.advance(edit self, seconds: F64, pace: F64) -> Beat? {
+  require seconds >= 0.0
+  claim match result {
+    none => @next_beat() == (old self).next_beat()
+    some(:slapped) => (old self).next_beat() == :slapped and @next_beat() == :lifted
+    some(:lifted) => (old self).next_beat() == :lifted and @next_beat() is none
+  }
+
+  // The sheet stands still all through a flip.
+  claim (old self).next_beat() is none or identical(@position, old @position)
+
+  // A short step never passes a joint by.
+  claim if (old self).is_in_range() and seconds <= 0.11 and 0.0 <= pace <= 9.0 {
+    0 <= @hinge() - (old self).hinge() <= 1
+  }
+
   before = @flip_time else {
-    @position += max(seconds - @rest_left, 0.0) * pace
+    step = max(seconds - @rest_left, 0.0) * pace
+    prove if seconds <= 0.11 and 0.0 <= pace <= 9.0 { 0.0 <= step <= 0.991 }
+    proof rounding_a_step(@position, step)
+    @position += step
     @rest_left = max(@rest_left - seconds, 0.0)
     return none
   }
@@ -51,4 +84,26 @@ pub fn Motion.turned(self) -> F64 {
   if time < fall_time { return (time / fall_time).pow(1.6) }
   lift = ((time - fall_time - press_time) / lift_time).clamp(0.0, 1.0)
   1.0 - lift * lift * (3.0 - 2.0 * lift)
+}
+
+// What the flip that's under way will do next, or none if there isn't one.
+pub spec fn Motion.next_beat(self) -> Beat? {
+  if (try @flip_time) < fall_time { :slapped } else { :lifted }
+}
+
+// Rounding grows with the position. A hurried sheet would take over a year to get this far.
+pub spec fn Motion.is_in_range(self) -> Bool { 0.0 <= @position <= 1e9 }
+
+proof fn rounding_twice(position: F64) {
+  claim if 0.0 <= position <= 1e9 {
+    position.round().round().to_int() == position.round().to_int()
+  }
+}
+
+proof fn rounding_a_step(position: F64, step: F64) {
+  claim if 0.0 <= position <= 1e9 and 0.0 <= step <= 0.991 {
+    position.round().to_int() is some(from)
+      and (position + step).round().to_int() is some(to)
+      and from <= to <= from + 1
+  }
 }
