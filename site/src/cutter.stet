@@ -8,6 +8,7 @@ import ./mosaic { Design, Mosaic, Span, Stencil }
 // The same level and seed always give the same cut.
 pub fn deal(level: Level, seed: Int) -> Mosaic {
   claim result.has_design(designs.design(level)) and result.is_on_course()
+  claim result.columns <= 100 and result.rows.size <= 100 and result.homes.size <= 100
 
   var rng = random.new(seed)
   design = designs.design(level)

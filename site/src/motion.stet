@@ -13,7 +13,11 @@ const rest_time = 0.6
 pub type Beat = slapped | lifted
 
 // `position` is how many columns the leading edge has traveled from the top.
-pub type Motion { pub readonly position: F64 = 0.0, flip_time: F64? = none, rest_left: F64 = 0.0 }
+pub type Motion {
+  pub readonly position: F64 = 0.0,
+  pub readonly flip_time: F64? = none,
+  pub readonly rest_left: F64 = 0.0,
+}
   claim 0.0 <= @rest_left <= rest_time
   claim if @flip_time is some(time) { time >= 0.0 }
 
@@ -60,9 +64,19 @@ pub fn Motion.advance(edit self, seconds: F64, pace: F64) -> Beat? {
     0 <= @hinge() - (old self).hinge() <= 1
   }
 
+  // Between flips, each step uses up some of the rest or moves the sheet on.
+  claim if old @flip_time is none
+      and (old self).is_in_range()
+      and 0.0009 <= seconds <= 0.11
+      and 1.0 <= pace <= 9.0 {
+    old @position <= @position <= old @position + 1.0
+      and @position - @rest_left >= old @position - old @rest_left + 0.0008
+  }
+
   before = @flip_time else {
     step = max(seconds - @rest_left, 0.0) * pace
     prove if seconds <= 0.11 and 0.0 <= pace <= 9.0 { 0.0 <= step <= 0.991 }
+    prove if seconds <= 0.11 and 1.0 <= pace <= 9.0 { step >= seconds - @rest_left - 1e-6 }
     proof rounding_a_step(@position, step)
     @position += step
     @rest_left = max(@rest_left - seconds, 0.0)
