@@ -5,11 +5,31 @@ import ./controls { Controls }
 import ./gallery { Gallery }
 import ./game
 import ./header { Header }
+import ./motion { Motion }
+import ./portfolio { Work }
+import ./round { Round }
+import ./saved
 import ./sound { Speaker, WebAudio }
 import ./stage { Stage }
 import ./verdict { Verdict }
 
 with Speaker = WebAudio {}
+
+// No handler, on any screen, changes the wall or the gallery except by the sheet's own flips.
+claim never uses Round.slap except [game.advance]
+claim never uses Round.lift except [game.advance]
+claim never uses Motion.advance except [game.advance]
+claim never uses saved.offer except [game.finish]
+claim before Round.slap { Motion.advance returned some(:slapped) }
+claim before Round.lift { Motion.advance returned some(:lifted) }
+
+claim before Round.slap(_, hinge) {
+  any Motion.hinge returned joint { joint == hinge }
+}
+
+claim before saved.offer(work) {
+  any Work.new returned made { made == work }
+}
 
 view Page() {
   <main on.keydown={press_key(event)} on.keyup={if event.key == "ArrowRight" { game.hurry(false) }}>

@@ -18,6 +18,9 @@ pub var phase = Phase.ready
 pub var is_hurrying = false
 pub var marks_mistakes = true
 
+// The verdict is shown exactly when the last sheet has been put away.
+tested claim (@phase == :finished) == (@round.in_hand is none)
+
 pub live border = @round.border()
 pub live has_unfinished_work = @round.flips > 0 and @phase != :finished
 
