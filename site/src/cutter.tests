@@ -48,4 +48,32 @@ test "each sheet in Athens has a twin that's its mirror image" (seed: Int) {
   }
 }
 
+test "the later walls' twins are mirror images too, apart from their blank paper" (seed: Int) {
+  for level in [Level.ravenna, :antioch] {
+    mosaic = deal(level, seed)
+    outlines = List.filled_by(level.sheets, sheet => trimmed(outline(mosaic, sheet)))
+    for shape in outlines {
+      twin = trimmed(shape.map(depths => depths.map(depth => -depth).sorted()))
+      expect twin != shape and outlines.has(twin)
+    }
+  }
+}
+
+fn trimmed(shape: [List<Int>]) -> List<List<Int>> {
+  blank = shape.map(depths => depths[0]).min() else panic("no rows")
+  shape.map(depths => depths.map(depth => depth - blank))
+}
+
+test "each sheet has a gap to itself, except where two share one" (level: Level, seed: Int) {
+  mosaic = deal(level, seed)
+  for row in mosaic.rows {
+    var gaps = 0
+    for column in 0..mosaic.columns {
+      if row.is_free(column) and not row.is_free((column + 1) % mosaic.columns) { gaps += 1 }
+    }
+
+    expect gaps == if level is :carthage | :alexandria { level.sheets / 2 } else { level.sheets }
+  }
+}
+
 expect deal(:ostia, 1) != deal(:ostia, 2)

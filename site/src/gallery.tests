@@ -1,4 +1,5 @@
 import test_tabs { css, open_blank_tab, open_tab, role, wait }
+import ./colors
 import ./eyes { grid, ostia_design, shapes_in }
 import ./levels { Level }
 import ./player { Earplugs, flip_at, play_blindly, play_perfectly, position, right_hinge, tally }
@@ -9,11 +10,14 @@ with test_tabs, Speaker = Earplugs {}
 test "a finished border hangs in the gallery with its mistakes, until a better one is made" {
   set_time_limit(120s)
   tab = open_tab("/")
-  _ = play_blindly(tab)
+  flips = play_blindly(tab)
   botched = shapes_in(tab, ".wall .laid")
   tab.reload()
   expect tab.texts(css("h2")) == ["Knossos"]
   expect shapes_in(tab, ".choice-ostia .laid") == botched
+  wrong = botched.count(tile => Char(ostia_design()[tile.row][tile.column]) != tile.letter)
+  expect tab.attribute(css(".choice-ostia"), "data-tip")
+    == "Best: {100 * (108 - wrong) / 108}% in {flips} flips"
 
   tab.click("Ostia")
   play_perfectly(tab)
@@ -82,4 +86,34 @@ test "a save that can't be used leaves its wall half finished, and makes way for
   play_perfectly(tab)
   tab.reload()
   expect grid(shapes_in(tab, ".choice-ostia .laid")) == ostia_design()
+}
+
+test "a border from an earlier visit shows its wrong colors, its stars and its score" {
+  (wrong, stars, percent) = each((2, 2, 98), (11, 1, 89), (33, 0, 69))
+  design = ostia_design().join("")
+  letters = "r".repeat(wrong) + design[wrong..]
+  laid = colors.from_letters(letters) else panic("not colors")
+  save =
+    `{"works":[{"level":"ostia","score":{"tiles":108,"wrong":WRONG,"flips":7},"tiles":["TILES"]}]}`
+      .replace("WRONG", "{wrong}")
+      .replace("TILES", laid.map(color => color.name).join(`","`))
+  tab = open_blank_tab()
+  tab.store(:local, "portfolio", save)
+  tab.visit("/")
+  expect grid(shapes_in(tab, ".choice-ostia .laid")).join("") == letters
+  expect tab.count(css(".choice-ostia .earned")) == stars
+  expect tab.attribute(css(".choice-ostia"), "data-tip") == "Best: {percent}% in 7 flips"
+}
+
+test "a border that can't be saved is still judged, and the player is told" {
+  set_time_limit(120s)
+  tab = open_tab("/")
+  tab.set_storage_full(true)
+  play_perfectly(tab)
+  expect tab.is_visible("Flawless!")
+  expect tab.has_text(role(:alert), "Your changes couldn't be saved on this device.")
+
+  // Leaving a finished wall doesn't ask first.
+  tab.click("Athens")
+  expect tab.is_visible("Greek key")
 }
