@@ -21,9 +21,6 @@ pub fn border_of(mosaic: Mosaic) -> Border {
   var cells = List<Cell>()
   for index, row in mosaic.rows {
     invariant cells.size == index * mosaic.columns
-    invariant every i, cell in cells {
-      cell.shows(mosaic) and i == cell.row * mosaic.columns + cell.column
-    }
 
     invariant every cell: Cell {
       if cell.shows(mosaic) and cell.row < index { cells.has(cell) }
@@ -33,10 +30,6 @@ pub fn border_of(mosaic: Mosaic) -> Border {
       == mosaic.rows[..index].sum(done => done.loose_count())
     invariant cells.count(cell => cell.is_wrong())
       == mosaic.rows[..index].sum(done => done.misplaced_count())
-
-    prove every cell: Cell {
-      if cell.shows(mosaic) and cell.row == index { cells_of(row, index)[cell.column] == cell }
-    }
 
     proof row_counts_agree(row, cells_of(row, index))
     cells.append(cells_of(row, index))

@@ -43,12 +43,6 @@ proof fn cells_count_tiles(row: Row, cells: [Cell], first: Size, passes: fn(Tile
         cell => holds(cell, row.tiles[..first], passes),
         cell => holds(cell, row.tiles[..first - 1], passes),
       )
-    } else {
-      count_same(
-        cells,
-        cell => holds(cell, row.tiles[..first], passes),
-        cell => holds(cell, row.tiles[..first - 1], passes),
-      )
     }
   }
 }

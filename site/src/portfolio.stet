@@ -65,7 +65,6 @@ pub fn Work.new(level: Level, round: Round) -> Work {
   claim every i, cell in round.border().cells { cell.laid == result.tiles[i] }
 
   cells = round.border().cells
-  prove every cell in cells { cell.laid is not none }
   Work { level, score: round.score(), tiles: cells.map(cell => cell.laid else never) }
 }
 

@@ -122,8 +122,6 @@ pub proof fn saved_border_keeps_mistakes(level: Level, round: Round, work: Work,
 
   finished = round.border()
   prove round.mosaic.has_design(designs.design(level))
-  prove finished.has_design(designs.design(level))
-  prove work.fits()
   if shown is some(border) {
     same_tiles_same_border(designs.design(level), border, finished)
   }
@@ -133,9 +131,6 @@ proof fn same_tiles_same_border(design: Design, a: Border, b: Border) {
   require a.has_design(design) and b.has_design(design)
   require every i, cell in a.cells { cell.laid == b.cells[i].laid }
   claim a == b
-
-  prove every i, cell in a.cells { cell.row == b.cells[i].row }
-  prove every i, cell in a.cells { cell == b.cells[i] }
 }
 
 pub proof fn saved_gallery_reads_back(portfolio: Portfolio) {
