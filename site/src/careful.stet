@@ -98,10 +98,12 @@ fn wait_for_joint(edit motion: Motion, joint: Int, pace: F64, edit frames: Frame
   while motion.hinge() != joint {
     invariant motion.next_beat() is none and motion.is_in_range() and 0 <= motion.hinge() <= joint
     invariant 0 <= waited <= 1_000_000_000_000
-    invariant motion.position - motion.rest_left >= 0.0005 * F64(waited) - 1.0
+    invariant has_kept_up(motion.position - motion.rest_left, waited)
     decreases 1_000_000_000_000 - waited
 
+    spec before = motion.position - motion.rest_left
     _ = motion.advance(frames.next_seconds(), pace)
+    proof keeps_up(before, motion, waited)
     spec waited += 1
   }
 }
@@ -123,6 +125,20 @@ fn wait_for_beat(edit motion: Motion, beat: Beat, pace: F64, edit frames: Frames
     if motion.advance(frames.next_seconds(), pace) == beat { return }
     spec waited += 1
   }
+}
+
+// Each frame makes some headway, which is why the wait for a joint comes to an end.
+spec fn has_kept_up(headway: F64, frames: Int) -> Bool {
+  opaque
+
+  headway >= 0.0005 * F64(frames) - 1.0
+}
+
+proof fn keeps_up(before: F64, motion: Motion, frames: Int) {
+  require 0 <= frames <= 1_000_000_000_000 and has_kept_up(before, frames)
+  require 0.0 <= motion.position <= 3e8 and -1.0 <= before <= 3e8
+  require motion.position - motion.rest_left >= before + 0.0008
+  claim frames < 1_000_000_000_000 and has_kept_up(motion.position - motion.rest_left, frames + 1)
 }
 
 proof fn flip_at_home(mosaic: Mosaic, sheet: Size) {
