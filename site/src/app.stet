@@ -15,7 +15,8 @@ import ./verdict { Verdict }
 
 with Speaker = WebAudio {}
 
-// No handler, on any screen, changes the wall or the gallery except by the sheet's own flips.
+// Only a flip's beats lay tiles or change the sheet, and only a finished round is saved. These hold
+// for every handler, including any that's added later.
 claim never uses Round.slap except [game.advance]
 claim never uses Round.lift except [game.advance]
 claim never uses Motion.advance except [game.advance]

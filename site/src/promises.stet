@@ -6,7 +6,7 @@ import ./levels { Level }
 import ./mosaic { Design, Mosaic, Stencil }
 import ./portfolio { Portfolio, Work }
 import ./round { Glued, Round }
-import ./row { gaps_match_loose_tiles, is_flip, landing }
+import ./row { depth_for, gaps_match_loose_tiles, is_flip, landing }
 
 // A tile that sticks is as far in front of the hinge as it was behind it, in the same row.
 pub proof fn flips_mirror(before: Mosaic, sheet: Size, hinge: Size, row: Size, tile: Size) {
@@ -110,6 +110,25 @@ pub proof fn ends_when_full(mosaic: Mosaic) {
 
   prove every row in mosaic.rows { row.is_full() == row.is_all_laid() } by {
     gaps_match_loose_tiles(row)
+  }
+}
+
+// However badly the game has gone, it isn't stuck. Each tile on paper has a joint at which it
+// sticks.
+pub proof fn no_tile_is_stranded(mosaic: Mosaic, sheet: Size, index: Size, i: Size) {
+  require index < mosaic.rows.size and i < mosaic.columns
+  require mosaic.rows[index].tiles[i].sheet() == sheet
+  claim any hinge in 0..mosaic.columns {
+    mosaic.flipped(sheet, hinge).rows[index].tiles[i].place is :wall(_)
+  }
+
+  row = mosaic.rows[index]
+  gaps_match_loose_tiles(row)
+  if row.tiles[i].place is :paper(_, depth)
+      and range_list(0, mosaic.columns).first_where(column => row.is_free(column)) is some(gap) {
+    hinge = depth_for(depth, gap, mosaic.columns)
+    prove landing(hinge, depth, mosaic.columns) == gap
+    prove mosaic.flipped(sheet, hinge).rows[index].tiles[i].place is :wall(_)
   }
 }
 
