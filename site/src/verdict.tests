@@ -39,6 +39,10 @@ test "a botched border is full, keeps all of its tiles, and shows each wrong one
     "{percent}% right, in {flips} flips. The wall keeps {wrong.size} wrong tiles for all to see.",
   ]
 
+  expect percent < 70 and tab.is_visible("Let's call it modern art.")
+  expect tab.name_of(css(".verdict .stars")) == "0 of 3 stars"
+  expect tab.count(css(".verdict .earned")) == 0
+
   tab.click("Mark the wrong tiles")
   expect tab.count(css(".mistakes")) == 0 and shapes_in(tab, ".wall .laid") == laid
   tab.click("Play again")
