@@ -55,3 +55,14 @@ test "a botched game ends on every wall, and hangs in the gallery as it was fini
 
   expect wrong > 0 and work.score.wrong == wrong
 }
+
+// Carthage's sheets hold from 150 to 180 tiles, depending on the cut.
+test "two stars beat one, even if the one has fewer wrong tiles" {
+  two = Work { ..work_on(:carthage, 18), score: Score { tiles: 180, wrong: 18, flips: 9 } }
+  one = Work { ..work_on(:carthage, 16), score: Score { tiles: 150, wrong: 16, flips: 9 } }
+  expect two.score.stars() == 2 and one.score.stars() == 1
+
+  var portfolio = Portfolio {}
+  for work in each([two, one], [one, two]) { portfolio.offer(work) }
+  expect portfolio.best(:carthage)?.score == two.score
+}
