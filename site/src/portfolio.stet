@@ -31,6 +31,10 @@ pub fn Portfolio.offer(edit self, work: Work) {
     else => work
   }
 
+  // A wall never shows less than the player has earned there, whether just now or earlier.
+  claim @has_credit_for(work)
+  claim if old @best(work.level) is some(kept) { @has_credit_for(kept) }
+
   claim every level: Level { level == work.level or @best(level) == old @best(level) }
 
   // A saved border is only ever given up for a better one of the same wall.
@@ -44,6 +48,12 @@ pub fn Portfolio.offer(edit self, work: Work) {
   } else {
     @works.push(work)
   }
+}
+
+spec fn Portfolio.has_credit_for(self, work: Work) -> Bool {
+  @best(work.level) is some(shown)
+    and shown.score.stars() >= work.score.stars()
+    and shown.score.percent() >= work.score.percent()
 }
 
 // The first wall that hasn't been finished, or else the first with the fewest stars.
