@@ -23,11 +23,18 @@ pub fn Score.stars(self) -> Int {
   stars_for(@percent())
 }
 
-// Fewer wrong tiles win, and then fewer flips.
+// The percentage comes first, since two cuts of a wall may not have as many tiles to lay.
 pub fn Score.beats(self, other: Score) -> Bool {
-  claim result == if @wrong == other.wrong { @flips < other.flips } else { @wrong < other.wrong }
+  claim result
+    == if @percent() != other.percent() {
+      @percent() > other.percent()
+    } else if @wrong != other.wrong {
+      @wrong < other.wrong
+    } else {
+      @flips < other.flips
+    }
 
-  (@wrong, @flips) < (other.wrong, other.flips)
+  (-@percent(), @wrong, @flips) < (-other.percent(), other.wrong, other.flips)
 }
 
 table stars_for(percent: Int) -> Int {
