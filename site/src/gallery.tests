@@ -1,4 +1,4 @@
-import test_tabs { css, open_blank_tab, open_tab, role, wait }
+import test_tabs { BrowserTab, css, open_blank_tab, open_tab, role, wait }
 import ./colors
 import ./eyes { grid, ostia_design, shapes_in }
 import ./levels { Level }
@@ -88,21 +88,35 @@ test "a save that can't be used leaves its wall half finished, and makes way for
   expect grid(shapes_in(tab, ".choice-ostia .laid")) == ostia_design()
 }
 
+// A border as it's saved, from the letters of its colors.
+fn work_json(wall: Str, letters: Str, wrong: Int) -> Text {
+  laid = colors.from_letters(letters) else panic("not colors")
+  `{"level":"WALL","score":{"tiles":108,"wrong":WRONG,"flips":7},"tiles":["TILES"]}`
+    .replace("WALL", wall)
+    .replace("WRONG", "{wrong}")
+    .replace("TILES", laid.map(color => color.name).join(`","`))
+}
+
+fn open_with_saved(works: [Text]) -> BrowserTab {
+  tab = open_blank_tab()
+  tab.store(:local, "portfolio", `{"works":[` + works.join(",") + `]}`)
+  tab.visit("/")
+  tab
+}
+
 test "a border from an earlier visit shows its wrong colors, its stars and its score" {
   (wrong, stars, percent) = each((2, 2, 98), (11, 1, 89), (33, 0, 69))
   design = ostia_design().join("")
   letters = "r".repeat(wrong) + design[wrong..]
-  laid = colors.from_letters(letters) else panic("not colors")
-  save =
-    `{"works":[{"level":"ostia","score":{"tiles":108,"wrong":WRONG,"flips":7},"tiles":["TILES"]}]}`
-      .replace("WRONG", "{wrong}")
-      .replace("TILES", laid.map(color => color.name).join(`","`))
-  tab = open_blank_tab()
-  tab.store(:local, "portfolio", save)
-  tab.visit("/")
+  tab = open_with_saved([work_json("ostia", letters, wrong)])
   expect grid(shapes_in(tab, ".choice-ostia .laid")).join("") == letters
   expect tab.count(css(".choice-ostia .earned")) == stars
   expect tab.attribute(css(".choice-ostia"), "data-tip") == "Best: {percent}% in 7 flips"
+}
+
+test "a save whose score hides its wrong tiles earns no stars" {
+  tab = open_with_saved([work_json("ostia", ostia_design().join("").replace("b", "r"), 0)])
+  expect tab.count(css(".gallery .earned")) == 0 and tab.texts(css("h2")) == ["Ostia"]
 }
 
 test "a border that can't be saved is still judged, and the player is told" {
