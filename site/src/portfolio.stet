@@ -19,6 +19,9 @@ pub fn Portfolio.best(self, level: Level) -> Work? {
   claim if result is some(work) { work.level == level and work.fits() and @works.has(work) }
   claim (result is none) == every work in @works { work.level != level or not work.fits() }
 
+  // Whatever was saved, the score that's shown counts the wrong tiles that are drawn.
+  claim if result is some(work) { work.border()?.wrong_count() == work.score.wrong }
+
   @works.first_where(work => work.level == level and work.fits())
 }
 
