@@ -82,18 +82,15 @@ pub fn Work.new(level: Level, round: Round) -> Work {
 }
 
 // A save that was edited, or made by another version of the page, may not have a tile for each
-// cell. The gallery keeps such a save, but passes over it.
-pub fn Work.fits(self) -> Bool {
-  design = designs.design(@level)
-  @tiles.size == design.rows.size * design.columns
-}
+// cell, or the score that its tiles earn. The gallery keeps such a save, but passes over it.
+pub fn Work.fits(self) -> Bool { @border()?.wrong_count() == @score.wrong }
 
-// Returns none if what was saved doesn't fit the wall.
+// Returns none unless there's one tile for each of the wall's cells.
 pub fn Work.border(self) -> Border? {
-  claim (result is not none) == @fits()
+  spec design = designs.design(@level)
+  claim (result is not none) == (@tiles.size == design.rows.size * design.columns)
   claim if result is some(border) {
-    border.has_design(designs.design(@level))
-      and every i, cell in border.cells { cell.laid == @tiles[i] }
+    border.has_design(design) and every i, cell in border.cells { cell.laid == @tiles[i] }
   }
 
   var border = border_of(Mosaic.cut(designs.design(@level), []))

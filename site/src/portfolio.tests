@@ -1,8 +1,12 @@
 import ./cutter
 
-// The gallery goes by the score, so these all have the design's own tiles.
+// A border whose first tiles are wrong.
 fn work_on(level: Level, wrong: Size, flips: Int = 9) -> Work {
-  tiles = designs.design(level).rows.flat_map(colors => colors)
+  var tiles = designs.design(level).rows.flat_map(colors => colors)
+  for i in 0..wrong {
+    tiles[i] = if tiles[i] == :red { :blue } else { :red }
+  }
+
   Work { level, score: Score { tiles: 100, wrong, flips }, tiles }
 }
 
@@ -10,7 +14,9 @@ test "a tie keeps the border that was there first" {
   first = work_on(:athens, 4)
   var portfolio = Portfolio {}
   portfolio.offer(first)
-  portfolio.offer(Work { ..first, tiles: first.tiles.reversed() })
+  var second = copy first
+  second.tiles[0] = :green
+  portfolio.offer(second)
   expect portfolio.works == [first]
   portfolio.offer(work_on(:athens, 4, flips: 8))
   expect portfolio.works == [work_on(:athens, 4, flips: 8)]
