@@ -119,6 +119,12 @@ test "a save whose score hides its wrong tiles earns no stars" {
   expect tab.count(css(".gallery .earned")) == 0 and tab.texts(css("h2")) == ["Ostia"]
 }
 
+test "a border from a wall that this page doesn't have leaves the others hanging" {
+  design = ostia_design().join("")
+  tab = open_with_saved([work_json("ostia", design, 0), work_json("rome", design, 0)])
+  expect tab.count(css(".choice-ostia .earned")) == 3
+}
+
 test "a border that can't be saved is still judged, and the player is told" {
   set_time_limit(120s)
   tab = open_tab("/")
