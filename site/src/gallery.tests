@@ -1,3 +1,4 @@
+import json
 import test_tabs { BrowserTab, css, open_blank_tab, open_tab, role, wait }
 import ./colors
 import ./eyes { grid, ostia_design, shapes_in }
@@ -123,6 +124,25 @@ test "a border from a wall that this page doesn't have leaves the others hanging
   design = ostia_design().join("")
   tab = open_with_saved([work_json("ostia", design, 0), work_json("rome", design, 0)])
   expect tab.count(css(".choice-ostia .earned")) == 3
+}
+
+type Part = whole | level | score | wrong | flips | tiles
+
+test "whatever is put in any part of one saved border, another still hangs" (
+  part: Part,
+  value: json.Sample,
+  is_first: Bool,
+) {
+  var tree = json.parse(work_json("athens", "k", 0)).tree()
+  match part {
+    :whole => tree = value.tree()
+    :wrong | :flips => expect tree.put_at(["score", part.name], value.tree())
+    else => expect tree.put(part.name, value.tree())
+  }
+
+  (damaged, sound) = (tree.json(), work_json("ostia", ostia_design().join(""), 0))
+  tab = open_with_saved(if is_first { [damaged, sound] } else { [sound, damaged] })
+  expect tab.count(css(".choice-ostia .earned")) == 3 and tab.count(css(".gallery .earned")) == 3
 }
 
 test "a border that can't be saved is still judged, and the player is told" {
