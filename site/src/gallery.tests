@@ -121,9 +121,15 @@ test "a save whose score hides its wrong tiles earns no stars" {
 }
 
 test "a border from a wall that this page doesn't have leaves the others hanging" {
+  set_time_limit(120s)
   design = ostia_design().join("")
   tab = open_with_saved([work_json("ostia", design, 0), work_json("rome", design, 0)])
   expect tab.count(css(".choice-ostia .earned")) == 3
+
+  play_perfectly(tab, rows: 5)
+  tab.reload()
+  expect tab.count(css(".gallery .earned")) == 6
+  expect tab.stored(:local, "portfolio.replaced") is some(text) and text.contains("rome")
 }
 
 type Part = whole | level | score | wrong | flips | tiles

@@ -15,6 +15,16 @@ Work is Json
 pub data Portfolio { works: List<Work> = [] }
 Portfolio is Json
 
+data UnreadPortfolio { works: List<json.RawJson> }
+UnreadPortfolio is Json
+
+// If some of the borders can't be read, this still gives the others.
+pub fn read_portfolio(text: Str) -> Portfolio? {
+  if json.try_decode<Portfolio>(text) is some(whole) { return whole }
+  unread = try json.try_decode<UnreadPortfolio>(text)
+  Portfolio { works: unread.works.filter_map(work => json.try_decode<Work>(work.text())) }
+}
+
 pub fn Portfolio.best(self, level: Level) -> Work? {
   claim if result is some(work) { work.level == level and work.fits() and @works.has(work) }
   claim (result is none) == every work in @works { work.level != level or not work.fits() }

@@ -4,7 +4,7 @@ import ./border { Border, Cell }
 import ./designs
 import ./levels { Level }
 import ./mosaic { Design, Mosaic, Stencil }
-import ./portfolio { Portfolio, Work }
+import ./portfolio { Portfolio, Work, read_portfolio }
 import ./round { Glued, Round }
 import ./row { depth_for, gaps_match_loose_tiles, is_flip, landing }
 
@@ -153,7 +153,7 @@ proof fn same_tiles_same_border(design: Design, a: Border, b: Border) {
 }
 
 pub proof fn saved_gallery_reads_back(portfolio: Portfolio) {
-  claim json.try_decode<Portfolio>(json.encode(portfolio)) == portfolio
+  claim read_portfolio(json.encode(portfolio)) == portfolio
 }
 
 // Whatever the design and the stencils, flipping each sheet once where it was cut gives the design.

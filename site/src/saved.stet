@@ -1,13 +1,13 @@
 // What the browser keeps between visits.
 import json { Json }
 import storage
-import ./portfolio { Portfolio, Work }
+import ./portfolio { Portfolio, Work, read_portfolio }
 
 pub data Settings { is_guided: Bool = false, is_muted: Bool = false }
 Settings is Json
 
 live choices = storage.slot("settings", Settings {})
-live works = storage.slot("portfolio", Portfolio {})
+live works = storage.slot("portfolio", Portfolio {}, from_text: read_portfolio)
 
 pub live settings = @choices.value
 pub live portfolio = @works.value
