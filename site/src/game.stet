@@ -1,4 +1,5 @@
 // The game in progress, and everything that the player can do to it.
+import router
 import ./cutter
 import ./levels { Level }
 import ./motion { Motion }
@@ -77,6 +78,12 @@ task pause_when_away {
     await Window.wait_for(["blur"])
     pause()
   }
+}
+
+task ask_before_leaving {
+  run while @has_unfinished_work or saved.has_unsaved_border
+
+  await router.ask_before_leaving("Leave, and lose the tiles that you've laid?")
 }
 
 task animate {

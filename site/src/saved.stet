@@ -11,6 +11,7 @@ live works = storage.slot("portfolio", Portfolio {}, from_text: read_portfolio)
 
 pub live settings = @choices.value
 pub live portfolio = @works.value
+pub live has_unsaved_border = @works.has_failed
 
 pub fn offer(work: Work) { @works.change(it => it.offer(work)) }
 
