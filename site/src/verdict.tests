@@ -1,6 +1,6 @@
-import test_tabs { css, open_tab, role }
+import test_tabs { BrowserTab, css, open_tab, role }
 import ./eyes { grid, ostia_design, shapes_in, shapes_of }
-import ./player { Earplugs, play_blindly, play_perfectly, tally }
+import ./player { Earplugs, flip_at, play_blindly, play_perfectly, right_hinge, tally }
 import ./sound { Speaker }
 
 with test_tabs, Speaker = Earplugs {}
@@ -47,4 +47,23 @@ test "a botched border is full, keeps all of its tiles, and shows each wrong one
   expect tab.count(css(".mistakes")) == 0 and shapes_in(tab, ".wall .laid") == laid
   tab.click("Play again")
   expect tally(tab) == [108, 0, 0]
+}
+
+// This returns about a fifth of a second after the verdict appears.
+fn just_finish(tab: BrowserTab) {
+  tab.set_frame_rate(20)
+  tab.click("Start")
+  for _ in 0..4 { flip_at(tab, right_hinge(tab)) }
+}
+
+test "one click too many where Flip was doesn't clear the finished border away" {
+  set_time_limit(240s)
+  tab = open_tab("/")
+  tab.resize(1280, 720)
+  just_finish(tab)
+
+  // The pointer hasn't moved since it pressed Start.
+  tab.pointer_down()
+  tab.pointer_up()
+  expect tab.is_visible("Flawless!")
 }
