@@ -1,4 +1,4 @@
-import test_tabs { BrowserTab, css, open_tab, role }
+import test_tabs { BrowserTab, css, open_tab, role, wait }
 import ./eyes { grid, ostia_design, shapes_in, shapes_of }
 import ./player { Earplugs, flip_at, play_blindly, play_perfectly, right_hinge, tally }
 import ./sound { Speaker }
@@ -66,4 +66,20 @@ test "one click too many where Flip was doesn't clear the finished border away" 
   tab.pointer_down()
   tab.pointer_up()
   expect tab.is_visible("Flawless!")
+}
+
+test "no control clears a border that has only just been finished" {
+  set_time_limit(120s)
+  tab = open_tab("/")
+  just_finish(tab)
+  controls = tab.screen().split('[').list()[1..].map(rest => copy rest.cut(']').0.cut(',').0)
+  expect controls.has("Play again") and controls.has("Antioch")
+  for control in controls {
+    tab.click(role(:button, control))
+    expect tab.is_visible("Flawless!")
+  }
+
+  wait(1s)
+  tab.click("Play again")
+  expect tally(tab) == [108, 0, 0]
 }
