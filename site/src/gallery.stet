@@ -60,6 +60,4 @@ pub action choose(level: Level) {
   }
 
   game.begin(level)
-  Window.focus("main-button")
-  Window.scroll("html", 0, 0)
 }

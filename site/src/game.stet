@@ -34,11 +34,14 @@ fn new_round(wall: Level) -> Round { Round(cutter.deal(wall, Random.below(1_000_
 
 // Cuts a wall afresh, and waits for the player to start.
 pub fn begin(wall: Level) {
+  if @phase == :finished and settle.running { return }
   @level = wall
   @round = new_round(wall)
   @motion = Motion()
   @phase = :ready
   @is_hurrying = false
+  Window.focus("main-button")
+  Window.scroll("html", 0, 0)
 }
 
 pub fn mark_mistakes(is_on: Bool) { @marks_mistakes = is_on }
@@ -55,14 +58,15 @@ pub fn press() {
 
 fn play() {
   @phase = :playing
-  settle()
+  settle(350ms)
 }
 
-// Presses are ignored while this runs, so that a double click on Start doesn't also flip.
-action settle() {
+// Presses are ignored while this runs, so that a double click on Start doesn't also flip, and a
+// press that was meant for Flip doesn't clear a finished border away.
+action settle(time: Duration) {
   restart if running
 
-  await sleep(350ms)
+  await sleep(time)
 }
 
 pub fn pause() {
@@ -113,6 +117,7 @@ fn advance(seconds: F64) {
 
 fn finish() {
   @phase = :finished
+  settle(1s)
   work = Work(@level, @round)
   saved.offer(work)
   sound_out(tunes.fanfare(work.score.stars()))

@@ -57,6 +57,8 @@ pub fn play_perfectly(tab: BrowserTab, rows: Int = 4) {
   while tab.is_visible(role(:button, "Flip")) {
     flip_at(tab, right_hinge(tab, rows: rows), rows: rows)
   }
+
+  read_the_verdict()
 }
 
 // Flips about once a column until the border is finished, and returns how many flips that took.
@@ -65,13 +67,20 @@ pub fn play_blindly(tab: BrowserTab) -> Int {
   tab.click("Start")
   wait(400ms)
   for flips in 0..1000 {
-    if not tab.is_visible(role(:button, "Flip")) { return flips }
+    if not tab.is_visible(role(:button, "Flip")) {
+      read_the_verdict()
+      return flips
+    }
+
     tab.press("space")
     wait(1750ms)
   }
 
   panic("the border was never finished")
 }
+
+// A new wall can't be started in the first second.
+fn read_the_verdict() { wait(1s) }
 
 // The real speaker needs Chromium, where a whole game takes five times as long to test.
 pub data Earplugs {}
