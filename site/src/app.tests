@@ -104,11 +104,12 @@ fn speed(tab: BrowserTab, rows: Int = 4) -> F64 {
   (position(tab, rows: rows) - before).round()
 }
 
-test "the fastest wall offers every joint, even at two frames a second" {
+test "the fastest wall offers every joint, hurried or not, even at two frames a second" {
   tab = open_tab("/")
   tab.set_frame_rate(2)
   tab.click("Antioch")
   tab.click("Start")
+  if each(false, true) { tab.key_down("right") }
   var joint = 0.0
   for _ in 0..20 {
     wait(500ms)
