@@ -8,7 +8,8 @@ const guided_pace = 2.0
 
 // This is in columns a second.
 pub fn pace_for(level: Level, is_guided: Bool, is_hurrying: Bool) -> F64 {
-  claim is_hurrying or 1.0 <= result <= 9.0
+  claim result.is_finite() and result >= 1.0
+  claim is_hurrying or result <= 9.0
 
   steady = if is_guided { guided_pace } else { level.pace }
   if is_hurrying { steady * hurry_factor } else { steady }
