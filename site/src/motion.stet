@@ -9,6 +9,9 @@ const lift_time = 0.36
 // them.
 const rest_time = 0.6
 
+// A step is less than a column, so that there's a frame in which to press at every joint.
+const longest_step = 0.991
+
 // The moments of a flip at which something happens to the tiles.
 pub type Beat = slapped | lifted
 
@@ -74,8 +77,11 @@ pub fn Motion.advance(edit self, seconds: F64, pace: F64) -> Beat? {
   }
 
   before = @flip_time else {
-    step = max(seconds - @rest_left, 0.0) * pace
-    prove if seconds <= 0.11 and 0.0 <= pace <= 9.0 { 0.0 <= step <= 0.991 }
+    step = min(max(seconds - @rest_left, 0.0) * pace, longest_step)
+    prove if seconds.is_finite() and pace.is_finite() and pace >= 0.0 {
+      0.0 <= step <= longest_step
+    }
+
     prove if seconds <= 0.11 and 1.0 <= pace <= 9.0 { step >= seconds - @rest_left - 1e-6 }
     proof rounding_a_step(@position, step)
     @position += step
@@ -115,7 +121,7 @@ proof fn rounding_twice(position: F64) {
 }
 
 proof fn rounding_a_step(position: F64, step: F64) {
-  claim if 0.0 <= position <= 1e9 and 0.0 <= step <= 0.991 {
+  claim if 0.0 <= position <= 1e9 and 0.0 <= step <= longest_step {
     position.round().to_int() is some(from)
       and (position + step).round().to_int() is some(to)
       and from <= to <= from + 1

@@ -1,6 +1,7 @@
 test "a flip turns on the nearest joint, whether that's ahead or behind" {
   var motion = Motion()
-  _ = motion.advance(each(1.3, 1.7), 2.0)
+  seconds = each(0.13, 0.17)
+  for _ in 0..10 { _ = motion.advance(seconds, 2.0) }
   motion.flip()
   expect motion.position == 3.0 and motion.hinge() == 3
 }
@@ -32,6 +33,6 @@ test "the sheet rests after a flip, and then slides on" {
   expect motion.advance(0.5, 2.0) == :lifted
   _ = motion.advance(0.6, 2.0)
   expect motion.position == 0.0
-  _ = motion.advance(0.5, 2.0)
+  for _ in 0..2 { _ = motion.advance(0.25, 2.0) }
   expect motion.position == 1.0
 }

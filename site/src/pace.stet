@@ -1,4 +1,4 @@
-// How fast the sheet goes. Unless it's hurried, it moves less than a column in any frame.
+// How fast the sheet goes.
 import ./levels { Level }
 
 // A frame that comes later than this counts as this many milliseconds, so the sheet never jumps.
