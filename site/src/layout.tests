@@ -1,6 +1,6 @@
 // These need a real browser, since they measure where things are on the screen. They use the real
 // speaker too.
-import test_tabs { BrowserTab, css, open_tab, wait }
+import test_tabs { BoundingBox, BrowserTab, css, open_tab, wait }
 
 with test_tabs
 
@@ -35,11 +35,17 @@ test "the wall and the button fit the window together, even while the sheet is t
   tab.click("Start")
   wait(2s)
   expect not tab.overflows_horizontally(css("html"))
-  for part in [css(".wall"), "Flip"] {
-    box = tab.bounding_box(part)
-    expect box.x >= 0.0 and box.x + box.width <= F64(width)
-    expect box.y >= 0.0 and box.y + box.height <= F64(height)
-  }
+  for part in [css(".wall"), "Flip"] { expect is_within(tab.bounding_box(part), width, height) }
+}
+
+fn is_within(box: BoundingBox, width: Int, height: Int) -> Bool {
+  0.0 <= box.x <= F64(width) - box.width and 0.0 <= box.y <= F64(height) - box.height
+}
+
+test "the whole wall shows on a small phone that's held sideways" {
+  tab = open_tab("/")
+  tab.resize(568, 320)
+  expect is_within(tab.bounding_box(css(".wall")), 568, 320)
 }
 
 test "pressing things at random never breaks the page" {
