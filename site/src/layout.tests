@@ -48,6 +48,19 @@ test "the whole wall shows on a small phone that's held sideways" {
   expect is_within(tab.bounding_box(css(".wall")), 568, 320)
 }
 
+test "the whole wall shows in a window of any shape" {
+  set_time_limit(120s)
+  tab = open_tab("/")
+  sides = [280, 320, 400, 600, 601, 680, 681, 1400]
+  for width in sides {
+    for height in sides {
+      tab.resize(width, height)
+      wall = tab.bounding_box(css(".wall"))
+      expect is_within(wall, width, height) and wall.width >= 160.0
+    }
+  }
+}
+
 test "pressing things at random never breaks the page" {
   set_time_limit(120s)
   tab = open_tab("/")
