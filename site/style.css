@@ -53,6 +53,7 @@ hgroup p { margin: 0; color: var(--faded) }
     padding: 0.5rem 0.5rem 2rem;
   }
 
+  .stage { width: min(100%, 100dvh - 3.75rem); justify-self: center }
   main > header, .panel { padding-inline: 0.5rem }
   .panel hgroup { display: flex; align-items: baseline; justify-content: space-between; gap: 0.75rem }
   .panel h2 { font-size: 1.5rem }
