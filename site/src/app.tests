@@ -48,6 +48,16 @@ test "a mistimed flip lands mirrored, and the tiles that find no room ride back"
   expect tab.is_visible("{stuck.size} tiles stuck, {wrong} wrong. {27 - stuck.size} ride back.")
 }
 
+test "a flip's wrong tiles are crossed out for a player who asks for less motion" {
+  set_time_limit(120s)
+  tab = open_tab("/")
+  tab.set_reduced_motion(true)
+  tab.set_frame_rate(20)
+  tab.click("Start")
+  flip_at(tab, right_hinge(tab) + 2)
+  expect tab.is_visible(css(".fresh .over"))
+}
+
 test "the wall, the button, Space and Enter each flip once" {
   tab = open_tab("/")
   tab.click("Start")
