@@ -60,5 +60,5 @@ hgroup p { margin: 0; color: var(--faded) }
 }
 
 @media (prefers-reduced-motion: reduce) {
-  * { animation-duration: 0s !important; animation-delay: 0s !important }
+  *, ::after { animation: none !important }
 }

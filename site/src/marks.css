@@ -3,7 +3,7 @@
 .over { stroke: #e0115f; stroke-width: 4 }
 .guide { fill: none; stroke: #ff6fa0; stroke-width: 3; stroke-linejoin: round }
 .gleam { fill: #fffbe0; opacity: 0; animation: gleam 1.1s ease-in }
-.fresh { opacity: 0; visibility: hidden; animation: linger 3s }
+.fresh { animation: linger 3s forwards }
 
 @keyframes gleam { from { opacity: 0.8 } }
-@keyframes linger { from, 75% { opacity: 1; visibility: visible } }
+@keyframes linger { 75% { opacity: 1 } to { opacity: 0; visibility: hidden } }
