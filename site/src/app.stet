@@ -5,6 +5,7 @@ import ./controls { Controls }
 import ./gallery { Gallery }
 import ./game
 import ./header { Header }
+import ./mosaic { Mosaic }
 import ./motion { Motion }
 import ./portfolio { Work }
 import ./round { Round }
@@ -17,6 +18,7 @@ with Speaker = WebAudio {}
 
 // Only a flip's beats lay tiles or change the sheet, and only a finished round is saved. These hold
 // for every handler, including any that's added later.
+claim never uses Mosaic.flipped except [Round.slap]
 claim never uses Round.slap except [game.advance]
 claim never uses Round.lift except [game.advance]
 claim never uses Motion.advance except [game.advance]
