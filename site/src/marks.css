@@ -6,4 +6,4 @@
 .fresh { animation: linger 3s forwards }
 
 @keyframes gleam { from { opacity: 0.8 } }
-@keyframes linger { 75% { opacity: 1 } to { opacity: 0; visibility: hidden } }
+@keyframes linger { 75% { opacity: 1 } to { opacity: 0 } }
