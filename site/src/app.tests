@@ -1,6 +1,6 @@
 import test_tabs { BrowserTab, css, open_tab, role, wait }
 import ./eyes { Seen, grid, ostia_design, shapes_in, shapes_of }
-import ./player { Earplugs, flip_at, position, reflected, right_hinge, slide_to, tally }
+import ./player { Earplugs, flip_at, position, reflected, right_hinge, slide_to, speed, tally }
 
 with test_tabs, Speaker = Earplugs {}
 
@@ -105,13 +105,6 @@ test "a key that's held down flips only once" {
   tab.key_up(key)
   wait(1s)
   expect tally(tab)[2] == 1
-}
-
-// How many columns the sheet travels in the next second, to the nearest one.
-fn speed(tab: BrowserTab, rows: Int = 4) -> F64 {
-  before = position(tab, rows: rows)
-  wait(1s)
-  (position(tab, rows: rows) - before).round()
 }
 
 test "the fastest wall offers every joint, hurried or not, even at two frames a second" {

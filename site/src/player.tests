@@ -10,6 +10,13 @@ pub fn position(tab: BrowserTab, rows: Int = 4) -> F64 {
   number(turns) * F64(12 * rows)
 }
 
+// How many columns the sheet travels in the next second, to the nearest one.
+pub fn speed(tab: BrowserTab, rows: Int = 4) -> F64 {
+  before = position(tab, rows: rows)
+  wait(1s)
+  (position(tab, rows: rows) - before).round()
+}
+
 // Where the sheet's tiles would be if they were reflected in this hinge. The sheet is drawn with
 // its edge at the top, so the last column's reflection is the first.
 pub fn reflected(sheet: [Seen], hinge: Int, rows: Int = 4) -> List<Seen> {
