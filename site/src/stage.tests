@@ -1,6 +1,6 @@
 // Touches on the wall. These need a real browser, which takes a pinch or a swipe over for itself.
 import test_tabs { BrowserTab, css, open_blank_tab, wait }
-import ./player { Earplugs, right_hinge, slide_to, speed, tally }
+import ./player { Earplugs, position, right_hinge, slide_to, speed, tally }
 import ./sound { Speaker }
 
 with test_tabs, Speaker = Earplugs {}
@@ -75,4 +75,81 @@ test "a pinch and a swipe don't start or resume a game, and a tap then does" {
   tab.finger_down(wall, 150.0, 250.0)
   tab.finger_up()
   expect (speed(tab), tally(tab)) == (3.0, [108, 0, 0])
+}
+
+// A nudge is 6 pixels, so it takes two to stray. A slide is far enough for the browser to take
+// over.
+type Step = land | nudge | nudge_back | slide | linger | lift_oldest | lift_newest | interrupt
+
+data Finger { number: Int, x: F64 = 150.0 }
+
+fn Finger.y(self) -> F64 { 90.0 + 20.0 * F64(@number) }
+
+// Lands a finger on the wall, takes steps for as long as any is down, and lifts those that are
+// left. It returns whether that was a tap, and expects the sheet to stand just while it could be.
+fn gesture(tab: BrowserTab, steps: [Step], is_playing: Bool) -> Bool {
+  var down = List<Finger>(), landings = 0, time = 0ms, is_tap = true
+  for step in [Step.land] + steps {
+    match step {
+      :land => {
+        landings += 1
+        finger = Finger { number: landings }
+        tab.finger_down(wall, finger.x, finger.y(), finger: finger.number)
+        down.push(finger)
+        if landings > 1 { is_tap = false }
+      }
+      :nudge | :nudge_back | :slide => {
+        edit finger = down[0]
+        finger.x += match step {
+          :nudge => -6.0
+          :nudge_back => 6.0
+          else => -40.0
+        }
+
+        tab.finger_move(wall, finger.x, finger.y(), finger: finger.number)
+        if (finger.x - 150.0).abs() > 10.0 { is_tap = false }
+      }
+      :linger => {
+        before = position(tab)
+        wait(350ms)
+        time += 350ms
+        if time > 500ms { is_tap = false }
+        expect (position(tab) > before) == (is_playing and not is_tap)
+      }
+      :lift_oldest => tab.finger_up(finger: down.remove(0).number)
+      :lift_newest => tab.finger_up(finger: down.remove(down.size - 1).number)
+      :interrupt => {
+        tab.cancel_touch()
+        return false
+      }
+    }
+
+    if down.is_empty() { break }
+  }
+
+  for finger in down { tab.finger_up(finger: finger.number) }
+
+  is_tap
+}
+
+type Steps = List<Step> where it.size <= 6
+
+test "of all gestures only a tap acts, and none leaves the sheet held or spoils the next tap" (
+  steps: Steps,
+) {
+  set_time_limit(240s)
+  tab = open_phone()
+  button = each("Start", "Flip", "Resume")
+  if button != "Start" { start(tab) }
+  if button == "Resume" { tab.press("escape") }
+
+  is_tap = gesture(tab, steps, button == "Flip")
+  is_playing = is_tap or button == "Flip"
+  flips = if is_tap and button == "Flip" { 1 } else { 0 }
+  wait(2s)
+  expect (speed(tab), tally(tab)[2]) == (if is_playing { 3.0 } else { 0.0 }, flips)
+
+  tab.tap(wall)
+  wait(2s)
+  expect (speed(tab), tally(tab)[2]) == (3.0, if is_playing { flips + 1 } else { 0 })
 }
