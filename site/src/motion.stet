@@ -62,6 +62,11 @@ pub fn Motion.advance(edit self, seconds: F64, pace: F64) -> Beat? {
   // The sheet stands still all through a flip.
   claim (old self).next_beat() is none or identical(@position, old @position)
 
+  // With no pace, it stays just where it is.
+  claim if (old self).is_in_range() and seconds.is_finite() and pace == 0.0 {
+    @position == old @position and @hinge() == (old self).hinge()
+  }
+
   // No step passes a joint by, however long or fast it is.
   claim if (old self).is_in_range() and seconds.is_finite() and pace.is_finite() and pace >= 0.0 {
     0 <= @hinge() - (old self).hinge() <= 1
