@@ -34,6 +34,9 @@ claim before saved.offer(work) {
   any Work.new returned made { made == work }
 }
 
+// Only a press starts a flip.
+claim never uses Motion.flip except [game.press]
+
 view Page() {
   <main on.keydown={press_key(event)} on.keyup={if event.key == "ArrowRight" { game.hurry(false) }}>
     <Header/>

@@ -8,6 +8,7 @@ import ./portfolio { Work }
 import ./round { Round }
 import ./saved
 import ./sound { Speaker }
+import ./touches { Contact, Touches }
 import ./tunes { Note }
 
 pub type Phase = ready | playing | paused | finished
@@ -18,6 +19,7 @@ pub var motion = Motion()
 pub var phase = Phase.ready
 pub var is_hurrying = false
 pub var marks_mistakes = true
+var touches = Touches()
 
 // The verdict is shown exactly when the last sheet has been put away.
 tested claim (@phase == :finished) == (@round.in_hand is none)
@@ -40,6 +42,7 @@ pub fn begin(wall: Level) {
   @motion = Motion()
   @phase = :ready
   @is_hurrying = false
+  @touches.call_off()
   Window.focus("main-button")
   Window.scroll("html", 0, 0)
 }
@@ -49,12 +52,31 @@ pub fn mark_mistakes(is_on: Bool) { @marks_mistakes = is_on }
 // The game's one button.
 pub fn press() {
   Speaker.wake()
+  if not takes_presses() { return }
+  @touches.call_off()
+  if @phase == :playing { @motion.flip() } else { play() }
+}
+
+fn takes_presses() -> Bool {
   match @phase {
-    :ready | :paused => play()
-    :playing => if not settle.running { @motion.flip() }
-    :finished => {}
+    :ready | :paused => true
+    :playing => not settle.running and @motion.flip_time is none
+    :finished => false
   }
 }
+
+pub fn land_finger(contact: Contact) { @touches.land(contact, takes_presses()) }
+
+pub fn move_finger(contact: Contact) { @touches.move(contact) }
+
+pub fn lift_finger(contact: Contact) {
+  claim before press { Touches.lift returned true }
+  claim press.calls.size <= 1
+
+  if @touches.lift(contact) { press() }
+}
+
+pub fn forget_finger(finger: Int) { @touches.forget(finger) }
 
 fn play() {
   @phase = :playing
@@ -72,6 +94,7 @@ action settle(time: Duration) {
 pub fn pause() {
   if @phase == :playing { @phase = :paused }
   @is_hurrying = false
+  @touches.call_off()
 }
 
 pub fn hurry(is_held: Bool) { @is_hurrying = is_held and @phase == :playing }
@@ -96,13 +119,14 @@ task animate {
   var last_frame = await Window.next_frame()
   loop {
     now = await Window.next_frame()
+    @touches.pass_time(now)
     advance(frame_seconds(now - last_frame))
     last_frame = now
   }
 }
 
 fn advance(seconds: F64) {
-  beat = @motion.advance(seconds, @pace) else return
+  beat = @motion.advance(seconds, @touches.allowed_pace(@pace)) else return
   match beat {
     :slapped => {
       @round.slap(@motion.hinge())

@@ -4,7 +4,7 @@
   border-radius: 50%;
   cursor: pointer;
   user-select: none;
-  touch-action: pinch-zoom;
+  touch-action: manipulation;
   -webkit-tap-highlight-color: transparent;
 }
 
@@ -21,7 +21,7 @@
 @keyframes arrive { from { opacity: 0; scale: 1.12 } }
 
 /* A finished wall is wiped clean, and the light passes over it once. */
-.finished { cursor: auto; touch-action: auto }
+.finished { cursor: auto }
 
 .finished::after {
   content: "";

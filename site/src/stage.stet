@@ -4,12 +4,18 @@ import ./game
 import ./marks { Crosses, Flash, Guide }
 import ./roundel { Roundel }
 import ./sheet { Sheet }
+import ./touches { Contact }
 
 pub view Stage() {
+  claim never uses game.press except [press_wall, game.lift_finger]
+
   <div
     class="stage"
     class.finished={game.phase == :finished}
-    on.pointerdown={if event.button == 0 { game.press() }}
+    on.pointerdown={press_wall(event)}
+    on.pointermove={if event.touch { game.move_finger(contact_of(event)) }}
+    on.pointerup={if event.touch { game.lift_finger(contact_of(event)) }}
+    on.pointercancel={if event.touch { game.forget_finger(event.id) }}
   >
     <Roundel
       class="wall"
@@ -21,6 +27,17 @@ pub view Stage() {
     <Marks/>
     if game.round.in_hand is some(sheet) { <Carriage sheet={sheet}/> }
   </div>
+}
+
+// A mouse or a pen acts at once. A finger may be starting a pinch or a swipe, so it has to wait.
+fn press_wall(event: PointerEvent) {
+  claim if event.touch { game.press never called }
+
+  if event.touch { game.land_finger(contact_of(event)) } else if event.button == 0 { game.press() }
+}
+
+fn contact_of(event: PointerEvent) -> Contact {
+  Contact { finger: event.id, x: event.client_x, y: event.client_y, time: event.time_stamp }
 }
 
 view Marks() {

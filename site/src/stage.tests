@@ -103,7 +103,7 @@ fn gesture(tab: BrowserTab, steps: [Step], is_playing: Bool) -> Bool {
         finger.x += match step {
           :nudge => -6.0
           :nudge_back => 6.0
-          else => -40.0
+          else => -24.0
         }
 
         tab.finger_move(wall, finger.x, finger.y(), finger: finger.number)
@@ -132,20 +132,21 @@ fn gesture(tab: BrowserTab, steps: [Step], is_playing: Bool) -> Bool {
   is_tap
 }
 
+type State = waiting | playing | paused
 type Steps = List<Step> where it.size <= 6
 
 test "of all gestures only a tap acts, and none leaves the sheet held or spoils the next tap" (
+  state: State,
   steps: Steps,
 ) {
   set_time_limit(240s)
   tab = open_phone()
-  button = each("Start", "Flip", "Resume")
-  if button != "Start" { start(tab) }
-  if button == "Resume" { tab.press("escape") }
+  if state != :waiting { start(tab) }
+  if state == :paused { tab.press("escape") }
 
-  is_tap = gesture(tab, steps, button == "Flip")
-  is_playing = is_tap or button == "Flip"
-  flips = if is_tap and button == "Flip" { 1 } else { 0 }
+  is_tap = gesture(tab, steps, state == :playing)
+  is_playing = is_tap or state == :playing
+  flips = if is_tap and state == :playing { 1 } else { 0 }
   wait(2s)
   expect (speed(tab), tally(tab)[2]) == (if is_playing { 3.0 } else { 0.0 }, flips)
 

@@ -69,7 +69,7 @@ pub fn touch(
       :cancel(finger) => touches.forget(finger)
       :frame(now, length, pace) => {
         touches.pass_time(now)
-        _ = motion.advance(frame_seconds(length), if touches.holds_sheet() { 0.0 } else { pace })
+        _ = motion.advance(frame_seconds(length), touches.allowed_pace(pace))
       }
       :control => touches.call_off()
     }

@@ -21,10 +21,13 @@ pub type Touches { pub readonly fingers: Set<Int> = Set(), pub readonly pending:
 pub fn Touches.new() -> Touches { Touches {} }
 
 // The sheet waits for what may be a tap, so that a tap is never late.
-pub fn Touches.holds_sheet(self) -> Bool {
-  claim if @fingers.is_empty() { not result }
+pub fn Touches.holds_sheet(self) -> Bool { @pending is not none }
 
-  @pending is not none
+pub fn Touches.allowed_pace(self, pace: F64) -> F64 {
+  // The sheet is never left held once no finger is on the wall.
+  claim if @fingers.is_empty() { identical(result, pace) }
+
+  if @holds_sheet() { 0.0 } else { pace }
 }
 
 // A finger that may not tap is still on the wall, and counts against any other.
