@@ -1,5 +1,6 @@
 // Touches on the wall. These need a real browser, which takes a pinch or a swipe over for itself.
-import test_tabs { BrowserTab, css, open_blank_tab, wait }
+import test_tabs { BrowserTab, css, open_blank_tab, open_tab, wait }
+import ./eyes { shapes_in }
 import ./player { Earplugs, position, right_hinge, slide_to, speed, tally }
 import ./sound { Speaker }
 
@@ -75,6 +76,168 @@ test "a pinch and a swipe don't start or resume a game, and a tap then does" {
   tab.finger_down(wall, 150.0, 250.0)
   tab.finger_up()
   expect (speed(tab), tally(tab)) == (3.0, [108, 0, 0])
+}
+
+test "a slow tap on the fastest wall flips on the joint where the finger landed" {
+  set_time_limit(120s)
+  tab = open_phone()
+  tab.set_frame_rate(20)
+  tab.tap("Antioch")
+  left = tally(tab)[0] - shapes_in(tab, ".sheet", rows: 6).size
+  start(tab)
+  slide_to(tab, right_hinge(tab, rows: 6), rows: 6)
+  tab.finger_down(wall, 150.0, 150.0)
+  wait(300ms)
+  tab.finger_up()
+  wait(1s)
+  expect tally(tab) == [left, 0, 1]
+}
+
+test "a tap that wobbles flips on time, while another finger holds Hurry" {
+  set_time_limit(120s)
+  tab = open_phone()
+  tab.set_frame_rate(20)
+  start(tab)
+  tab.finger_down("Hurry", 20.0, 20.0, finger: 2)
+  slide_to(tab, right_hinge(tab))
+  tab.finger_down(wall, 150.0, 150.0)
+  tab.finger_move(wall, 150.0, 146.0)
+  wait(200ms)
+  tab.finger_up()
+  wait(2s)
+  expect (speed(tab), tally(tab)) == (9.0, [81, 0, 1])
+}
+
+test "a finger that rests holds the sheet for half a second, and makes no flip" {
+  tab = open_phone()
+  start(tab)
+  landed_at = position(tab)
+  tab.finger_down(wall, 150.0, 150.0)
+  wait(500ms)
+  expect position(tab) == landed_at
+  wait(1500ms)
+  expect (position(tab) - landed_at - 4.5).abs() < 0.01
+  tab.finger_up()
+  expect (speed(tab), tally(tab)) == (3.0, [108, 0, 0])
+}
+
+test "an interrupted touch makes no flip, and the next tap makes one" {
+  tab = open_phone()
+  start(tab)
+  tab.finger_down(wall, 150.0, 150.0)
+  wait(100ms)
+  tab.cancel_touch()
+  expect (speed(tab), tally(tab)) == (3.0, [108, 0, 0])
+  tab.tap(wall)
+  wait(1s)
+  expect tally(tab)[2] == 1
+}
+
+test "a game that's paused under a finger stays paused when it lifts" {
+  tab = open_phone()
+  start(tab)
+  tab.finger_down(wall, 150.0, 150.0)
+  tab.press("escape")
+  wait(200ms)
+  tab.finger_up()
+  expect (speed(tab), tally(tab)) == (0.0, [108, 0, 0])
+  tab.tap("Resume")
+  expect (speed(tab), tally(tab)) == (3.0, [108, 0, 0])
+}
+
+test "a game that's started or resumed under a finger slides at once, and the lift doesn't flip" {
+  tab = open_phone()
+  if each(false, true) {
+    start(tab)
+    tab.press("escape")
+  }
+
+  landed_at = position(tab)
+  tab.finger_down(wall, 150.0, 150.0)
+  tab.press("space")
+  wait(450ms)
+  expect position(tab) > landed_at
+  tab.finger_up()
+  expect (speed(tab), tally(tab)) == (3.0, [108, 0, 0])
+}
+
+test "a sheet that's flipped under a finger lands at once, and only once" {
+  tab = open_phone()
+  start(tab)
+  tab.finger_down(wall, 150.0, 150.0)
+  if each(false, true) {
+    tab.press("space")
+  } else {
+    tab.finger_down("Flip", 20.0, 20.0, finger: 2)
+  }
+
+  wait(400ms)
+  expect tally(tab)[2] == 1
+  tab.finger_up()
+  wait(2s)
+  expect (speed(tab), tally(tab)[2]) == (3.0, 1)
+}
+
+test "a wall that's chosen under a finger still waits for Start when it lifts" {
+  tab = open_phone()
+  if each(false, true) { start(tab) }
+  tab.finger_down(wall, 150.0, 150.0)
+  tab.press_in("Knossos", "enter")
+  tab.finger_up()
+  expect tab.is_visible("Chevrons") and tab.is_visible("Start")
+}
+
+test "a finger that lifts behind a dialog doesn't resume the game, or spoil the next tap" {
+  tab = open_phone()
+  start(tab)
+  tab.press("space")
+  wait(2s)
+  tab.press("escape")
+  tab.finger_down(wall, 150.0, 150.0)
+  tab.press_in("Start over", "enter")
+  tab.finger_up()
+  tab.tap("Keep working")
+  expect tab.is_visible("Resume")
+  tab.tap(wall)
+  expect (speed(tab), tally(tab)[2]) == (3.0, 1)
+}
+
+test "a finger that lands during a flip is ignored, but one that lands just after it taps" {
+  (delay, flips) = each((600ms, 1), (1s, 2))
+  tab = open_phone()
+  start(tab)
+  tab.press("space")
+  wait(delay)
+  tab.finger_down(wall, 150.0, 150.0)
+  wait(400ms)
+  tab.finger_up()
+  wait(2s)
+  expect tally(tab)[2] == flips
+}
+
+test "the second of two quick taps on a waiting wall doesn't hold the sheet, or flip it" {
+  tab = open_phone()
+  tab.tap(wall)
+  wait(200ms)
+  landed_at = position(tab)
+  tab.finger_down(wall, 150.0, 150.0)
+  wait(400ms)
+  expect (position(tab) - landed_at - 1.2).abs() < 0.01
+  tab.finger_up()
+  expect (speed(tab), tally(tab)) == (3.0, [108, 0, 0])
+}
+
+test "a mouse on the wall flips as it's pressed, and not again as it's let go" {
+  tab = open_tab("/")
+  tab.click("Start")
+  wait(600ms)
+  tab.hover(wall)
+  tab.pointer_down()
+  wait(1s)
+  expect tally(tab)[2] == 1
+  tab.pointer_up()
+  wait(1s)
+  expect tally(tab)[2] == 1
 }
 
 // A nudge is 6 pixels, so it takes two to stray. A slide is far enough for the browser to take
