@@ -108,6 +108,20 @@ test "a tap that wobbles flips on time, while another finger holds Hurry" {
   expect (speed(tab), tally(tab)) == (9.0, [81, 0, 1])
 }
 
+test "a finger that shifts on Hurry, before a tap or during it, doesn't count against the tap" {
+  (x, y) = each((45.0, 15.0), (20.0, 40.0))
+  is_before = each(true, false)
+  tab = open_phone()
+  start(tab)
+  tab.finger_down("Hurry", 20.0, 15.0, finger: 2)
+  if is_before { tab.finger_move("Hurry", x, y, finger: 2) }
+  tab.finger_down(wall, 150.0, 150.0)
+  if not is_before { tab.finger_move("Hurry", x, y, finger: 2) }
+  tab.finger_up()
+  wait(2s)
+  expect (tally(tab)[2], speed(tab)) == (1, 9.0)
+}
+
 test "a finger that rests holds the sheet for half a second, and makes no flip" {
   tab = open_phone()
   start(tab)
