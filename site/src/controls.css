@@ -11,4 +11,7 @@
 .main { flex: 1; font-size: 1.2rem }
 .keys { margin: 0; font-size: 0.8rem; text-align: center; color: var(--faded) }
 
+/* If a finger that shifts here began a scroll, the browser would cancel any tap on the wall too. */
+.buttons .hurry:enabled { touch-action: none }
+
 @media (hover: none) { .keys { display: none } }

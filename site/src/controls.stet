@@ -51,6 +51,7 @@ view MainButton() {
 // Having a handler for moves makes the button hear a release that's outside it.
 view HurryButton() {
   <button
+    class="hurry"
     aria-pressed={game.is_hurrying}
     disabled={game.phase != :playing}
     on.pointerdown={game.hurry(event.button == 0)}
