@@ -6,7 +6,8 @@ import ./game
 import ./levels { Level }
 import ./roundel { Roundel }
 import ./saved
-import ./verdict { Stars }
+import ./verdict { Stars, SureHand }
+import ./wording { describe_effort }
 
 pub view Gallery() {
   <nav class="gallery" aria-label="Walls">
@@ -18,14 +19,15 @@ view Choice(level: Level) {
   live best = saved.portfolio.best(level)
   live border = @best?.border() else border_of(cutter.deal(level, 0))
   live stars = @best?.score.stars() else 0
+  live is_marked = @best?.score.shows_sure_hand() else false
 
   <button
     class="plain choice-{level.name}"
-    aria-label={level.title}
+    aria-label={if @is_marked { "{level.title} (Sure hand)" } else { level.title }}
     aria-current={if level == game.level { "true" }}
     data-tip={
       if @best is some(work) {
-        "Best: {work.score.percent()}% in {work.score.flips} flips"
+        "Best: {work.score.percent()}% in {describe_effort(work.score)}"
       } else {
         "Not finished yet"
       }
@@ -35,6 +37,7 @@ view Choice(level: Level) {
     <Roundel level={level} border={@border} aria-hidden="true"/>
     {level.title}
     <Stars count={@stars}/>
+    if @is_marked { <SureHand/> }
   </button>
 }
 

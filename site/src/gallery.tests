@@ -1,6 +1,7 @@
 import json
 import test_tabs { BrowserTab, css, open_blank_tab, open_tab, role, wait }
 import ./colors
+import ./designs
 import ./eyes { grid, ostia_design, shapes_in }
 import ./levels { Level }
 import ./player { Earplugs, flip_at, play_blindly, play_perfectly, position, right_hinge, tally }
@@ -115,6 +116,38 @@ test "a border from an earlier visit shows its wrong colors, its stars and its s
   expect tab.attribute(css(".choice-ostia"), "data-tip") == "Best: {percent}% in 7 flips"
 }
 
+test "borders that were saved before there were peels stay, and a perfect one has Sure hand" {
+  ostia = ostia_design().join("")
+  chevrons = designs.design(:knossos).rows.flat_map(row => row).map(color => "{color.letter}")
+  knossos = "ppp" + chevrons[3..].join("")
+  tab = open_with_saved([work_json("ostia", ostia, 0), work_json("knossos", knossos, 3)])
+  expect grid(shapes_in(tab, ".choice-ostia .laid")).join("") == ostia
+  expect grid(shapes_in(tab, ".choice-knossos .laid", rows: 5), rows: 5).join("") == knossos
+  expect tab.count(css(".choice-ostia .earned")) == 3
+  expect tab.count(css(".choice-knossos .earned")) == 2
+
+  expect tab.texts(css(".choice-ostia .sure-hand")) == ["Sure hand"]
+  expect tab.count(css(".sure-hand")) == 1
+  expect tab.name_of(css(".choice-ostia")) == "Ostia (Sure hand)"
+  expect tab.name_of(css(".choice-knossos")) == "Knossos"
+}
+
+test "a saved border gives its peels, and counts as no border unless they're from 0 to 3" {
+  (peels, tip) = each(
+    ("0", "Best: 100% in 7 flips"),
+    ("1", "Best: 100% in 7 flips and 1 peel"),
+    ("3", "Best: 100% in 7 flips and 3 peels"),
+    ("4", "Not finished yet"),
+    ("-1", "Not finished yet"),
+    ("1.5", "Not finished yet"),
+  )
+  work = work_json("ostia", ostia_design().join(""), 0)
+  tab = open_with_saved([work.replace(`"flips":7`, `"flips":7,"peels":` + peels)])
+  expect tab.attribute(css(".choice-ostia"), "data-tip") == tip
+  expect tab.count(css(".earned")) == if tip == "Not finished yet" { 0 } else { 3 }
+  expect tab.is_visible("Sure hand") == (peels == "0")
+}
+
 test "a save whose score hides its wrong tiles earns no stars" {
   tab = open_with_saved([work_json("ostia", ostia_design().join("").replace("b", "r"), 0)])
   expect tab.count(css(".gallery .earned")) == 0 and tab.texts(css("h2")) == ["Ostia"]
@@ -132,7 +165,7 @@ test "a border from a wall that this page doesn't have leaves the others hanging
   expect tab.stored(:local, "portfolio.replaced") is some(text) and text.contains("rome")
 }
 
-type Part = whole | level | score | wrong | flips | tiles
+type Part = whole | level | score | wrong | flips | peels | tiles
 
 test "whatever is put in any part of one saved border, another still hangs" (
   part: Part,
@@ -142,7 +175,7 @@ test "whatever is put in any part of one saved border, another still hangs" (
   var tree = json.parse(work_json("athens", "k", 0)).tree()
   match part {
     :whole => tree = value.tree()
-    :wrong | :flips => expect tree.put_at(["score", part.name], value.tree())
+    :wrong | :flips | :peels => expect tree.put_at(["score", part.name], value.tree())
     else => expect tree.put(part.name, value.tree())
   }
 

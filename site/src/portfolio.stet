@@ -67,6 +67,7 @@ spec fn Portfolio.has_credit_for(self, work: Work) -> Bool {
   @best(work.level) is some(shown)
     and shown.score.stars() >= work.score.stars()
     and shown.score.percent() >= work.score.percent()
+    and (shown.score.shows_sure_hand() or not work.score.shows_sure_hand())
 }
 
 // The first wall that hasn't been finished, or else the first with the fewest stars.

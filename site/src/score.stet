@@ -1,8 +1,14 @@
 // How a finished border is judged.
 import json { Json }
 
-// `tiles` counts only those that the player laid.
-pub data Score { tiles: Size, wrong: Size, flips: Int } where 0 < tiles and wrong <= tiles
+pub const most_peels = 3
+
+pub type Peels = Int where 0 <= it <= most_peels
+
+// `tiles` counts only those that the player laid. An older save has no `peels`.
+pub data Score { tiles: Size, wrong: Size, flips: Int, peels: Peels = 0 }
+  where 0 < tiles and wrong <= tiles
+
 Score is Json
 
 // This rounds down, so that a border with a wrong tile is never shown as 100% right.
@@ -23,6 +29,12 @@ pub fn Score.stars(self) -> Int {
   stars_for(@percent())
 }
 
+pub fn Score.shows_sure_hand(self) -> Bool {
+  claim result == (@stars() == 3 and @peels == 0)
+
+  @wrong == 0 and @peels == 0
+}
+
 // The percentage comes first, since two cuts of a wall may not have as many tiles to lay.
 pub fn Score.beats(self, other: Score) -> Bool {
   claim result
@@ -30,11 +42,13 @@ pub fn Score.beats(self, other: Score) -> Bool {
       @percent() > other.percent()
     } else if @wrong != other.wrong {
       @wrong < other.wrong
+    } else if @peels != other.peels {
+      @peels < other.peels
     } else {
       @flips < other.flips
     }
 
-  (-@percent(), @wrong, @flips) < (-other.percent(), other.wrong, other.flips)
+  (-@percent(), @wrong, @peels, @flips) < (-other.percent(), other.wrong, other.peels, other.flips)
 }
 
 table stars_for(percent: Int) -> Int {
@@ -54,4 +68,11 @@ test "flips only settle a tie" {
   expect score.beats(Score { ..score, wrong: 5, flips: 6 })
   expect score.beats(Score { ..score, flips: 10 })
   expect not score.beats(score)
+}
+
+test "peels count after wrong tiles and before flips" {
+  score = Score { tiles: 1000, wrong: 4, flips: 9, peels: 1 }
+  expect score.beats(Score { ..score, wrong: 5, peels: 0 })
+  expect score.beats(Score { ..score, peels: 2, flips: 6 })
+  expect not score.beats(Score { ..score, peels: 0, flips: 20 })
 }

@@ -12,4 +12,7 @@
 .verdict .earned:nth-child(2) { animation-delay: 0.28s }
 .verdict .earned:nth-child(3) { animation-delay: 0.46s }
 
+.honors { display: flex; align-items: center; gap: 0.75rem }
+.sure-hand { padding: 0 0.5em; border-radius: 1em; font-size: 0.85em; font-weight: 600; white-space: nowrap; color: #3b2604; background: #f0bd3e }
+
 @keyframes pop { from { scale: 0 } 70% { scale: 1.3 } }

@@ -13,7 +13,10 @@ pub view Verdict(score: Score) {
     autofocus
     on.keydown.space={if event.target_is_self { event.prevent_default() }}
   >
-    <Stars count={score.stars()}/>
+    <div class="honors">
+      <Stars count={score.stars()}/>
+      if score.shows_sure_hand() { <SureHand/> }
+    </div>
     <h3>{headline(score.stars())}</h3>
     <p role="status">{describe_score(score)}</p>
     if score.wrong > 0 {
@@ -42,4 +45,8 @@ pub view Stars(count: Int) {
       <span class.earned={star < count}><Icon name={icons.star}/></span>
     }
   </span>
+}
+
+pub view SureHand() {
+  <span class="sure-hand">"Sure hand"</span>
 }

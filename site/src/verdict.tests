@@ -12,6 +12,7 @@ test "four well-timed flips make Ostia's design, and lead on to the next wall" {
   expect tab.texts(role(:status)) == ["All 108 tiles are right, in 4 flips."]
   expect tab.name_of(css(".verdict .stars")) == "3 of 3 stars"
   expect tab.count(css(".verdict .earned")) == 3
+  expect tab.texts(css(".verdict .sure-hand")) == ["Sure hand"]
 
   tab.press("space")
   tab.click(css(".stage"))
@@ -41,7 +42,7 @@ test "a botched border is full, keeps all of its tiles, and shows each wrong one
 
   expect percent < 70 and tab.is_visible("Let's call it modern art.")
   expect tab.name_of(css(".verdict .stars")) == "0 of 3 stars"
-  expect tab.count(css(".verdict .earned")) == 0
+  expect tab.count(css(".verdict .earned")) == 0 and tab.count(css(".sure-hand")) == 0
 
   tab.click("Mark the wrong tiles")
   expect tab.count(css(".mistakes")) == 0 and shapes_in(tab, ".wall .laid") == laid
@@ -72,7 +73,10 @@ test "no control clears a border that has only just been finished" {
   set_time_limit(120s)
   tab = open_tab("/")
   just_finish(tab)
-  controls = tab.screen().split('[').list()[1..].map(rest => copy rest.cut(']').0.cut(',').0)
+
+  // The screen gives each control's name, and then any text that differs from it, and its state.
+  controls =
+    tab.screen().split('[').list()[1..].map(rest => copy rest.cut(']').0.cut(',').0.cut(':').0)
   expect controls.has("Play again") and controls.has("Antioch")
   for control in controls {
     tab.click(role(:button, control))

@@ -26,9 +26,15 @@ pub table headline(stars: Int) -> Str {
 
 pub fn describe_score(score: Score) -> Text {
   if score.wrong == 0 {
-    return "All {score.tiles} tiles are right, in {score.flips} flips."
+    return "All {score.tiles} tiles are right, in {describe_effort(score)}."
   }
 
   mistakes = score.wrong.with_noun("wrong tile", "wrong tiles")
-  "{score.percent()}% right, in {score.flips} flips. The wall keeps {mistakes} for all to see."
+  effort = describe_effort(score)
+  "{score.percent()}% right, in {effort}. The wall keeps {mistakes} for all to see."
+}
+
+pub fn describe_effort(score: Score) -> Text {
+  if score.peels == 0 { return "{score.flips} flips" }
+  "{score.flips} flips and {score.peels.with_noun("peel", "peels")}"
 }
