@@ -2,16 +2,16 @@
 import icons { Icon }
 import ./game
 import ./levels { advice }
-import ./wording { describe_landing }
+import ./wording { describe_landing, describe_peel }
 
 pub view Controls() {
   <section class="controls" aria-label="Play">
     <Tally/>
     <p class="report" role="status">
-      if game.round.last_landing is some(landing) {
-        {describe_landing(landing)}
-      } else {
-        {advice(game.level)}
+      match game.round.last_move {
+        some(:flipped(landing)) => "{describe_landing(landing)}"
+        some(:peeled(tiles)) => "{describe_peel(tiles, game.round.peels_left())}"
+        none => "{advice(game.level)}"
       }
     </p>
     <div class="buttons"><HurryButton/><MainButton/><PauseButton/></div>

@@ -130,7 +130,7 @@ fn advance(seconds: F64) {
   match beat {
     :slapped => {
       @round.slap(@motion.hinge())
-      if @round.last_landing is some(landing) { sound_out(tunes.slap(landing)) }
+      if @round.last_move is some(:flipped(landing)) { sound_out(tunes.slap(landing)) }
     }
     :lifted => {
       @round.lift()

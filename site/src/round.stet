@@ -1,32 +1,42 @@
-// One attempt at a wall: which sheet is in hand, and what its flips have done.
+// One attempt at a wall: which sheet is in hand, and what its flips and peels have done.
 import ./border { Border, Cell, border_of, newly_filled }
 import ./colors { Color }
 import ./mosaic { Mosaic }
-import ./score { Score }
+import ./score { Peels, Score, most_peels }
 
 pub data Glued { row: Int, depth: Int, color: Color }
 
 // The cells that a flip filled, and how many tiles rode back on the paper.
 pub data Landing { stuck: List<Cell>, returned: Int }
 
+pub type Move = flipped(Landing) | peeled(tiles: Int)
+
+// `dry` is the mosaic with its wet tiles still on their sheet, so its wall has those that have set.
 pub type Round {
   pub readonly dealt: Mosaic,
   pub readonly mosaic: Mosaic,
+  pub readonly dry: Mosaic,
   pub readonly in_hand: Size?,
   pub readonly flips: Int = 0,
-  pub readonly last_landing: Landing? = none,
+  pub readonly peels: Peels = 0,
+  pub readonly last_move: Move? = none,
 }
   claim @mosaic.follows_from(@dealt)
+  claim @dry.follows_from(@dealt) and @mosaic.follows_from(@dry)
+  // A game has at most three peels, and no tile is wet once they're spent.
+  claim @peels <= 3 and (@peels < 3 or @dry == @mosaic)
   // No sheet is put away while it has a tile.
   claim @mosaic.has_laid_sheets_before(@in_hand else @mosaic.homes.size)
-  // Nothing that's done to a round takes a tile out of the wall, or changes the design.
-  claim every method { @mosaic.follows_from(old @mosaic) and @dealt == old @dealt }
+  // Nothing that's done to a round moves a tile that has set, or changes the design.
+  claim every method { @dry.follows_from(old @dry) and @dealt == old @dealt }
+  // Only a peel takes a tile out of the wall.
+  claim every method except [peel] { @mosaic.follows_from(old @mosaic) and @peels == old @peels }
 
 pub fn Round.new(dealt: Mosaic) -> Round {
   claim result.dealt == dealt and result.mosaic == dealt and result.in_hand == dealt.top_sheet()
-  claim result.flips == 0 and result.last_landing is none
+  claim result.dry == dealt and result.flips == 0 and result.peels == 0 and result.last_move is none
 
-  Round { dealt, mosaic: dealt, in_hand: dealt.top_sheet() }
+  Round { dealt, mosaic: dealt, dry: dealt, in_hand: dealt.top_sheet() }
 }
 
 pub fn Round.border(self) -> Border {
@@ -40,9 +50,30 @@ pub fn Round.border(self) -> Border {
 
 pub fn Round.score(self) -> Score {
   claim result.tiles == @dealt.loose_count() and result.wrong == @mosaic.misplaced_count()
-  claim result.flips == @flips
+  claim result.flips == @flips and result.peels == @peels
 
-  Score { tiles: border_of(@dealt).gap_count(), wrong: @border().wrong_count(), flips: @flips }
+  Score {
+    tiles: border_of(@dealt).gap_count(),
+    wrong: @border().wrong_count(),
+    flips: @flips,
+    peels: @peels,
+  }
+}
+
+pub fn Round.peels_left(self) -> Int {
+  claim result == 3 - @peels
+
+  most_peels - @peels
+}
+
+pub fn Round.has_wet_tiles(self) -> Bool { @mosaic != @dry }
+
+pub fn Round.wet_cells(self) -> List<Cell> {
+  claim every cell: Cell {
+    result.has(cell) == (cell.shows(@mosaic) and not cell.shows(@dry))
+  }
+
+  newly_filled(@dry, @mosaic)
 }
 
 pub fn Round.tiles_on(self, sheet: Size) -> List<Glued> {
@@ -73,22 +104,51 @@ pub fn Round.slap(edit self, hinge: Int) {
   }
 
   claim if old @in_hand is some(sheet) {
-    @last_landing is some(landing) and landing.reports(old @mosaic, @mosaic, sheet)
+    @last_move is some(:flipped(landing)) and landing.reports(old @mosaic, @mosaic, sheet)
   }
+
+  // The tiles that stick are wet if a peel is left, and those that were wet set.
+  claim @dry
+    == if @mosaic == old @mosaic { old @dry } else if @peels < 3 { old @mosaic } else { @mosaic }
 
   sheet = @in_hand else return
   before = @mosaic
   @mosaic = @mosaic.flipped(sheet, hinge.floor_mod(@mosaic.columns))
   @flips += 1
-  @last_landing = Landing { stuck: newly_filled(before, @mosaic), returned: @tiles_on(sheet).size }
+  if @mosaic != before {
+    @dry = if @peels < most_peels { before } else { @mosaic }
+  }
+
+  @last_move =
+    :flipped(Landing { stuck: newly_filled(before, @mosaic), returned: @tiles_on(sheet).size })
 }
 
 // Brings the sheet back for another pass, or takes the next one if it's bare.
 pub fn Round.lift(edit self) {
   claim @in_hand == @mosaic.top_sheet()
-  claim @mosaic == old @mosaic and @flips == old @flips and @last_landing == old @last_landing
+  claim @mosaic == old @mosaic and @flips == old @flips and @last_move == old @last_move
+  claim @dry == old @dry
 
   @in_hand = @mosaic.top_sheet()
+}
+
+// Takes each wet tile back to its spot on the paper, and that sheet back in hand.
+pub fn Round.peel(edit self) {
+  claim @mosaic == old @dry and @dry == old @dry and @flips == old @flips
+  claim if old @mosaic == old @dry {
+    identical(self, old self)
+  } else {
+    @peels == old @peels + 1
+      and @in_hand == @mosaic.top_sheet()
+      and @last_move is some(:peeled(tiles))
+      and tiles == @mosaic.loose_count() - (old @mosaic).loose_count()
+  }
+
+  if not @has_wet_tiles() { return }
+  @last_move = :peeled(@wet_cells().size)
+  @mosaic = @dry
+  @in_hand = @mosaic.top_sheet()
+  @peels += 1
 }
 
 pub fn Landing.wrong_count(self) -> Int { @stuck.count(cell => cell.is_wrong()) }

@@ -2,7 +2,7 @@ import ./samples { sample }
 
 // How many tiles stuck in the last flip, how many of those were wrong, and how many rode back.
 fn outcome(round: Round) -> (Int, Int, Int)? {
-  landing = try round.last_landing
+  :flipped(landing) = try round.last_move else return none
   (landing.stuck.size, landing.wrong_count(), landing.returned)
 }
 
@@ -38,4 +38,71 @@ test "a hinge on a later pass is the same hinge" {
   var round = Round(sample())
   round.slap(17)
   expect outcome(round) == (3, 0, 0)
+}
+
+fn flip(edit round: Round, hinge: Int) {
+  round.slap(hinge)
+  round.lift()
+}
+
+test "a peel brings back the sheet that was put away, and a second one is free" {
+  var round = Round(sample())
+  flip(edit round, 1)
+  expect round.in_hand == 1 and round.wet_cells().size == 3
+  for _ in 0..2 { round.peel() }
+
+  expect round.mosaic == sample() and round.in_hand == 0
+  expect (round.flips, round.peels_left()) == (1, 2) and round.last_move == some(:peeled(3))
+}
+
+test "wet tiles set when a later flip sticks a tile, and not when it finds no room" {
+  var round = Round(sample())
+  flip(edit round, 5)
+  first = round.mosaic
+  flip(edit round, 5)
+  expect outcome(round) == (0, 0, 1) and round.wet_cells().size == 2
+  flip(edit round, 0)
+  expect round.wet_cells().size == 1
+  round.peel()
+  expect round.mosaic == first and round.border().wrong_count() == 2
+}
+
+test "with no peels left, tiles set as they land" {
+  var round = Round(sample())
+  for _ in 0..4 {
+    flip(edit round, 5)
+    round.peel()
+  }
+
+  expect round.peels == 3 and round.wet_cells().is_empty() and round.border().gap_count() == 4
+}
+
+type Joint = Int where 0 <= it < 8
+type Step = flip(Joint) | peel
+
+// The model keeps a picture of how things stood before the flip whose tiles are wet.
+test "a peel undoes the last flip that stuck a tile, three times a game" (steps: List<Step>) {
+  var round = Round(sample()), undo: Round? = none, peels = 0
+  for step in steps {
+    before = copy round
+    match step {
+      :flip(joint) => {
+        flip(edit round, joint)
+        if round.border() != before.border() {
+          undo = if peels < 3 { before } else { none }
+        }
+      }
+      :peel => {
+        round.peel()
+        if undo is not none { peels += 1 }
+        wanted = undo.take() else before
+        expect round.mosaic == wanted.mosaic and round.in_hand == wanted.in_hand
+        expect round.flips == before.flips
+      }
+    }
+
+    dry_cells = (undo else round).border().cells
+    expect round.wet_cells() == round.border().cells.filter(cell => not dry_cells.has(cell))
+    expect round.peels == peels
+  }
 }

@@ -46,7 +46,7 @@ view Marks() {
       if game.marks_mistakes {
         <Crosses class="mistakes" ring={game.border.ring} cells={game.border.cells}/>
       }
-    } else if game.round.last_landing is some(landing) {
+    } else if game.round.last_move is some(:flipped(landing)) {
       <Flash key={game.round.flips} ring={game.border.ring} stuck={landing.stuck}/>
     }
   </svg>

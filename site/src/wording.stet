@@ -17,6 +17,10 @@ pub fn describe_landing(landing: Landing) -> Text {
   "{stuck.with_noun("tile", "tiles")} stuck, {verdict}.{rest}"
 }
 
+pub fn describe_peel(tiles: Int, left: Int) -> Text {
+  "{tiles.with_noun("tile", "tiles")} peeled off. {left.with_noun("peel", "peels")} left."
+}
+
 pub table headline(stars: Int) -> Str {
   3    => "Flawless!"
   2    => "The patron may never notice."
