@@ -58,8 +58,9 @@ view Page() {
 fn press_key(event: KeyEvent) {
   if event.ctrl or event.alt or event.meta { return }
   match event.key {
-    " " | "Enter" if event.repeat => {}
+    " " | "Enter" | "Backspace" if event.repeat => {}
     " " if game.phase == :playing or event.target_is_self => game.press()
+    "Backspace" => game.peel()
     "ArrowRight" => game.hurry(true)
     "Escape" if game.phase == :playing => game.pause()
     else => return

@@ -14,9 +14,10 @@ pub view Controls() {
         none => "{advice(game.level)}"
       }
     </p>
-    <div class="buttons"><HurryButton/><MainButton/><PauseButton/></div>
+    <div class="buttons"><HurryButton/><MainButton/><PeelButton/><PauseButton/></div>
     <p class="keys">
-      <kbd>"Space"</kbd>" flips · hold "<kbd>"→"</kbd>" to hurry · "<kbd>"Esc"</kbd>" pauses"
+      <kbd>"Space"</kbd>" flips · "<kbd>"Backspace"</kbd>" peels · hold "
+      <kbd>"→"</kbd>" to hurry · "<kbd>"Esc"</kbd>" pauses"
     </p>
   </section>
 }
@@ -62,6 +63,26 @@ view HurryButton() {
     on.click={if event.click_count == 0 { game.hurry(not game.is_hurrying) }}
   >
     <Icon name={icons.fast_forward}/>"Hurry"
+  </button>
+}
+
+// This waits for a click, so that a swipe that starts here spends no peel.
+view PeelButton() {
+  live left = game.round.peels_left()
+
+  // A peel disables this button, so the focus has to go elsewhere.
+  fn peel() {
+    game.peel()
+    Window.focus("main-button")
+  }
+
+  <button
+    class="peel"
+    aria-label="Peel ({@left} left)"
+    disabled={not game.can_peel()}
+    on.click={peel()}
+  >
+    <Icon name={icons.sticker}/>"Peel"<b>{@left}</b>
   </button>
 }
 

@@ -1,5 +1,4 @@
 // All the walls, to choose from. A finished one shows the player's best border there.
-import widgets/dialog
 import ./border { border_of }
 import ./cutter
 import ./game
@@ -32,35 +31,11 @@ view Choice(level: Level) {
         "Not finished yet"
       }
     }
-    on.click={choose(level)}
+    on.click={game.choose(level)}
   >
     <Roundel level={level} border={@border} aria-hidden="true"/>
     {level.title}
     <Stars count={@stars}/>
     if @is_marked { <SureHand/> }
   </button>
-}
-
-// Choosing the wall that's in play starts it over.
-pub action choose(level: Level) {
-  skip if running
-
-  if game.has_unfinished_work {
-    game.pause()
-    question = if level == game.level {
-      "Start this wall over?"
-    } else {
-      "Leave for {level.title}?"
-    }
-
-    is_sure = await dialog.confirm(
-      question,
-      detail: "The tiles that you've laid here will be chipped out.",
-      accept: "Chip them out",
-      decline: "Keep working",
-    )
-    if not is_sure { return }
-  }
-
-  game.begin(level)
 }

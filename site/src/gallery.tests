@@ -2,9 +2,12 @@ import json
 import test_tabs { BrowserTab, css, open_blank_tab, open_tab, role, wait }
 import ./colors
 import ./designs
-import ./eyes { grid, ostia_design, shapes_in }
+import ./eyes { grid, ostia_design, shapes_in, whole }
 import ./levels { Level }
-import ./player { Earplugs, flip_at, play_blindly, play_perfectly, position, right_hinge, tally }
+import ./player {
+  Earplugs, finish_perfectly, flip_at, flip_late, play_blindly, play_perfectly, position,
+  right_hinge, start, tally,
+}
 import ./sound { Speaker }
 
 with test_tabs, Speaker = Earplugs {}
@@ -28,6 +31,36 @@ test "a finished border hangs in the gallery with its mistakes, until a better o
   expect grid(shapes_in(tab, ".choice-ostia .laid")) == ostia_design()
   expect tab.count(css(".choice-ostia .earned")) == 3 and tab.count(css(".gallery .earned")) == 3
   expect tab.attribute(css(".choice-ostia"), "data-tip") == "Best: 100% in 4 flips"
+}
+
+fn play_with_a_peel(tab: BrowserTab) {
+  start(tab)
+  _ = flip_late(tab)
+  tab.press("backspace")
+  finish_perfectly(tab)
+}
+
+test "a perfect border with no peel outranks one with a peel and fewer flips" {
+  set_time_limit(120s)
+  tab = open_tab("/")
+  ostia = css(".choice-ostia")
+  play_with_a_peel(tab)
+  expect tab.attribute(ostia, "data-tip") == "Best: 100% in 5 flips and 1 peel"
+  expect tab.name_of(ostia) == "Ostia"
+
+  tab.click("Play again")
+  start(tab)
+  flip_at(tab, right_hinge(tab))
+  filled = whole(position(tab))
+  for _ in 0..2 { flip_at(tab, filled) }
+
+  finish_perfectly(tab)
+  expect tab.is_visible(css(".verdict .sure-hand")) and tab.name_of(ostia) == "Ostia (Sure hand)"
+  tab.reload()
+  tab.click(ostia)
+  play_with_a_peel(tab)
+  expect tab.attribute(ostia, "data-tip") == "Best: 100% in 6 flips"
+  expect tab.texts(css(".choice-ostia .sure-hand")) == ["Sure hand"]
 }
 
 test "two tabs that are open together each keep the other's work" {

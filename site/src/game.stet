@@ -1,5 +1,6 @@
 // The game in progress, and everything that the player can do to it.
 import router
+import widgets/dialog
 import ./cutter
 import ./levels { Level }
 import ./motion { Motion }
@@ -25,6 +26,7 @@ var touches = Touches()
 tested claim (@phase == :finished) == (@round.in_hand is none)
 
 pub live border = @round.border()
+pub live wet_cells = @round.wet_cells()
 pub live has_unfinished_work = @round.flips > 0 and @phase != :finished
 
 // The first wall always has the guide, since that's what teaches the mirror.
@@ -47,6 +49,26 @@ pub fn begin(wall: Level) {
   Window.scroll("html", 0, 0)
 }
 
+// Choosing the wall that's in play starts it over.
+pub action choose(wall: Level) {
+  skip if running
+
+  if @has_unfinished_work {
+    pause()
+    question = if wall == @level { "Start this wall over?" } else { "Leave for {wall.title}?" }
+
+    is_sure = await dialog.confirm(
+      question,
+      detail: "The tiles that you've laid here will be chipped out.",
+      accept: "Chip them out",
+      decline: "Keep working",
+    )
+    if not is_sure { return }
+  }
+
+  begin(wall)
+}
+
 pub fn mark_mistakes(is_on: Bool) { @marks_mistakes = is_on }
 
 // The game's one button.
@@ -63,6 +85,18 @@ fn takes_presses() -> Bool {
     :playing => not settle.running and @motion.flip_time is none
     :finished => false
   }
+}
+
+// The only dialog is the one that `choose` opens.
+pub fn can_peel() -> Bool {
+  @round.has_wet_tiles() and @motion.flip_time is none and not choose.running
+}
+
+pub fn peel() {
+  if not can_peel() { return }
+  @touches.call_off()
+  @round.peel()
+  @motion.end_rest()
 }
 
 pub fn land_finger(contact: Contact) { @touches.land(contact, takes_presses()) }
@@ -140,6 +174,7 @@ fn advance(seconds: F64) {
 }
 
 fn finish() {
+  @round.let_set()
   @phase = :finished
   settle(1s)
   work = Work(@level, @round)

@@ -1,6 +1,5 @@
 // The game's name, and the buttons that aren't part of playing.
 import icons { Icon }
-import ./gallery
 import ./game
 import ./saved
 
@@ -17,7 +16,7 @@ pub view Header() {
     <Tool label="Mute" aria-pressed={saved.settings.is_muted} on.click={saved.toggle_sound()}>
       <Icon name={if saved.settings.is_muted { icons.volume_x } else { icons.volume_2 }}/>
     </Tool>
-    <Tool label="Start over" on.click={gallery.choose(game.level)}>
+    <Tool label="Start over" on.click={game.choose(game.level)}>
       <Icon name={icons.rotate_ccw}/>
     </Tool>
   </header>

@@ -18,12 +18,24 @@ fn cross(ring: Ring, cell: Cell) -> Text {
   "M{ends[0]} {ends[2]} M{ends[1]} {ends[3]}Z"
 }
 
-// Lights up the tiles that have just stuck, and then fades.
-pub view Flash(ring: Ring, stuck: [Cell]) {
+// Rings each wet tile with water. That's drawn in the joints, so it doesn't tint the tile.
+view Wet(ring: Ring, cells: [Cell]) {
+  outlines = cells.map(cell => polygon(scaled(ring.corners(cell.row, cell.column), 0.94)))
+
+  <path class="wet" d={outlines.join("")}/>
+}
+
+// Lights up the tiles that have just stuck, and then fades. The crosses stay while tiles are wet.
+pub view Flash(ring: Ring, stuck: [Cell], wet: [Cell]) {
   right = stuck.filter(cell => not cell.is_wrong())
 
   <path class="gleam" d={right.map(cell => polygon(ring.corners(cell.row, cell.column))).join("")}/>
-  <Crosses class="fresh" ring={ring} cells={stuck}/>
+  if wet.is_empty() {
+    <Crosses class="fresh fading" ring={ring} cells={stuck}/>
+  } else {
+    <Wet ring={ring} cells={wet}/>
+    <Crosses class="fresh" ring={ring} cells={wet}/>
+  }
 }
 
 // Outlines the cells that a sheet's tiles would come down on, if it were flipped at this hinge.

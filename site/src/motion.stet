@@ -50,6 +50,9 @@ pub fn Motion.flip(edit self) {
   @flip_time = 0.0
 }
 
+// After a peel, there are no new tiles to be seen.
+pub fn Motion.end_rest(edit self) { @rest_left = 0.0 }
+
 // `pace` is in columns a second. However long a step is, a flip has both its beats, in order.
 pub fn Motion.advance(edit self, seconds: F64, pace: F64) -> Beat? {
   require seconds >= 0.0

@@ -57,10 +57,31 @@ pub fn tally(tab: BrowserTab) -> List<Int> {
   tab.texts(css(".tally dd")).map(text => text.to_int() else panic("not a number"))
 }
 
-pub fn play_perfectly(tab: BrowserTab, rows: Int = 4) {
+pub const peel_button = css(".peel")
+
+pub fn peels_left(tab: BrowserTab) -> Int {
+  tab.texts(css(".peel b"))[0].to_int() else panic("not a number")
+}
+
+pub fn start(tab: BrowserTab) {
   tab.set_frame_rate(20)
   tab.click("Start")
   wait(400ms)
+}
+
+// Flips one column past the sheet's right joint, and returns where that was.
+pub fn flip_late(tab: BrowserTab) -> Int {
+  late = right_hinge(tab) + 1
+  flip_at(tab, late)
+  late
+}
+
+pub fn play_perfectly(tab: BrowserTab, rows: Int = 4) {
+  start(tab)
+  finish_perfectly(tab, rows: rows)
+}
+
+pub fn finish_perfectly(tab: BrowserTab, rows: Int = 4) {
   while tab.is_visible(role(:button, "Flip")) {
     flip_at(tab, right_hinge(tab, rows: rows), rows: rows)
   }
@@ -70,9 +91,12 @@ pub fn play_perfectly(tab: BrowserTab, rows: Int = 4) {
 
 // Flips about once a column until the border is finished, and returns how many flips that took.
 pub fn play_blindly(tab: BrowserTab) -> Int {
+  start(tab)
+  finish_blindly(tab)
+}
+
+pub fn finish_blindly(tab: BrowserTab) -> Int {
   tab.set_frame_rate(10)
-  tab.click("Start")
-  wait(400ms)
   for flips in 0..1000 {
     if not tab.is_visible(role(:button, "Flip")) {
       read_the_verdict()

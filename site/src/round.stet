@@ -151,6 +151,12 @@ pub fn Round.peel(edit self) {
   @peels += 1
 }
 
+pub fn Round.let_set(edit self) {
+  claim identical(self, Round { ..old self, dry: @mosaic })
+
+  @dry = @mosaic
+}
+
 pub fn Landing.wrong_count(self) -> Int { @stuck.count(cell => cell.is_wrong()) }
 
 fn glued_to(mosaic: Mosaic, sheet: Size) -> List<Glued> {

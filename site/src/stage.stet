@@ -47,7 +47,12 @@ view Marks() {
         <Crosses class="mistakes" ring={game.border.ring} cells={game.border.cells}/>
       }
     } else if game.round.last_move is some(:flipped(landing)) {
-      <Flash key={game.round.flips} ring={game.border.ring} stuck={landing.stuck}/>
+      <Flash
+        key={game.round.flips}
+        ring={game.border.ring}
+        stuck={landing.stuck}
+        wet={game.wet_cells}
+      />
     }
   </svg>
 }

@@ -4,8 +4,8 @@ import ./motion { Motion }
 import ./pace { frame_seconds }
 import ./touches { Contact, Touches }
 
-// All that can happen while a finger is down. `control` is a press or a pause that's made in
-// another way, or the choice of a wall.
+// All that can happen while a finger is down. `control` is a peel, a press or a pause that's made
+// in another way, or the choice of a wall.
 pub type Event =
   | land(Contact, may_tap: Bool)
   | move(Contact)

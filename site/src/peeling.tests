@@ -1,0 +1,153 @@
+// Peeling a wet flip back off, as a player does it.
+import test_tabs { BrowserTab, css, open_tab, role, wait }
+import ./eyes { Seen, shapes_in }
+import ./player {
+  Earplugs, finish_blindly, finish_perfectly, flip_at, flip_late, peel_button, peels_left, position,
+  right_hinge, slide_to, speed, start, tally,
+}
+import ./sound { Speaker }
+
+with test_tabs, Speaker = Earplugs {}
+
+// The wall's tiles, its dabs and the sheet in hand.
+fn picture(tab: BrowserTab) -> List<List<Seen>> {
+  [".wall .laid", ".wall .sketch", ".sheet"].map(group => shapes_in(tab, group))
+}
+
+fn started() -> BrowserTab {
+  tab = open_tab("/")
+  start(tab)
+  tab
+}
+
+// Only a real browser moves the focus by itself, and asking where something is takes a test there.
+fn started_in_chromium() -> BrowserTab {
+  tab = started()
+  _ = tab.bounding_box(peel_button)
+  tab
+}
+
+test "a late flip is peeled off, and the border is then made perfect with Space alone" {
+  set_time_limit(120s)
+  tab = started()
+  dealt = picture(tab)
+  expect tab.is_disabled(peel_button) and peels_left(tab) == 3
+  _ = flip_late(tab)
+  expect tab.is_visible("23 tiles stuck, 7 wrong. 4 ride back.")
+  wait(10s)
+  expect tab.count(css(".fresh:not(.fading)")) == 1
+
+  tab.click(peel_button)
+  expect picture(tab) == dealt and tab.count(css(".cross, .wet")) == 0
+  expect tally(tab) == [108, 0, 1] and peels_left(tab) == 2
+  expect tab.texts(role(:status)) == ["23 tiles peeled off. 2 peels left."]
+  expect tab.is_disabled(peel_button) and tab.is_focused("Flip")
+
+  finish_perfectly(tab)
+  expect tab.texts(role(:status)) == ["All 108 tiles are right, in 5 flips and 1 peel."]
+  expect tab.count(css(".verdict .earned")) == 3 and not tab.is_visible("Sure hand")
+
+  // A finished border has set.
+  tab.press("backspace")
+  expect shapes_in(tab, ".wall .laid").size == 192 and tab.count(css(".wet")) == 0
+}
+
+test "a peel in a paused game brings the last sheet back, and the next waits its turn" {
+  set_time_limit(120s)
+  tab = started()
+  flip_at(tab, right_hinge(tab))
+  second = picture(tab)
+  flip_at(tab, right_hinge(tab))
+  third = picture(tab)
+  expect tally(tab) == [54, 0, 2]
+  wait(1s)
+  tab.click("Pause")
+  edge = position(tab)
+  for _ in 0..2 { tab.press("backspace") }
+
+  wait(1s)
+  expect tab.is_visible("Resume") and position(tab) == edge
+  expect picture(tab) == second and tally(tab) == [81, 0, 2] and peels_left(tab) == 2
+
+  tab.press("space")
+  wait(400ms)
+  flip_at(tab, right_hinge(tab))
+  expect picture(tab) == third
+}
+
+test "Backspace during a flip never peels, and a flip with no room leaves the tiles wet" {
+  set_time_limit(120s)
+  tab = started()
+  late = right_hinge(tab) + 1
+  slide_to(tab, late)
+  tab.press("space")
+  wait(400ms)
+  expect tab.is_disabled(peel_button)
+  tab.key_down("backspace")
+  wait(2s)
+  tab.key_repeat("backspace")
+  tab.key_up("backspace")
+  expect tally(tab) == [85, 7, 1] and peels_left(tab) == 3
+
+  flip_at(tab, late)
+  expect tab.is_visible("No room there. The whole sheet rides back.")
+  tab.click(peel_button)
+  expect tally(tab) == [108, 0, 2] and tab.is_visible("23 tiles peeled off. 2 peels left.")
+}
+
+test "nothing is peeled during a flip that's paused, before it lands or after" {
+  (delay, on_paper) = each((100ms, 81), (400ms, 54))
+  tab = started()
+  flip_at(tab, right_hinge(tab))
+  slide_to(tab, right_hinge(tab))
+  tab.press("space")
+  wait(delay)
+  tab.press("escape")
+  tab.press("backspace")
+  expect tab.is_disabled(peel_button) and tally(tab)[0] == on_paper and peels_left(tab) == 3
+}
+
+test "nothing is peeled behind a dialog, even if the focus has left it" {
+  set_time_limit(120s)
+  tab = started_in_chromium()
+  flip_at(tab, right_hinge(tab))
+  tab.click("Knossos")
+  for _ in 0..4 {
+    tab.press("backspace")
+    tab.press("tab")
+  }
+
+  expect tab.attribute(peel_button, "disabled") is not none
+  tab.click("Keep working")
+  expect tally(tab) == [81, 0, 1] and peels_left(tab) == 3 and tab.is_enabled(peel_button)
+}
+
+test "the keys still work when Peel is disabled while it has the focus" {
+  set_time_limit(120s)
+  tab = started_in_chromium()
+  flip_at(tab, right_hinge(tab))
+  tab.press_in(peel_button, each("enter", "backspace"))
+  expect tally(tab) == [108, 0, 1] and speed(tab) == 3.0
+  tab.press("space")
+  wait(1s)
+  expect tally(tab)[2] == 2
+}
+
+test "a game has three peels, and the next game has three more" {
+  set_time_limit(120s)
+  tab = started()
+  for _ in 0..3 {
+    _ = flip_late(tab)
+    tab.press("backspace")
+  }
+
+  _ = flip_late(tab)
+  tab.press("backspace")
+  expect tab.is_disabled(peel_button) and peels_left(tab) == 0 and tally(tab) == [85, 7, 4]
+  expect tab.count(css(".wet")) == 0 and tab.count(css(".fading")) == 1
+
+  flips = 4 + finish_blindly(tab)
+  expect tab.has_text(role(:status), "in {flips} flips and 3 peels.")
+  tab.click("Play again")
+  expect peels_left(tab) == 3
+}
