@@ -54,12 +54,13 @@ view Page() {
   </main>
 }
 
-// During play, Space flips whichever button has the focus. Enter still works that button.
+// During play, and while a border waits, Space is the main button whichever one has the focus.
+// Enter still works that one.
 fn press_key(event: KeyEvent) {
   if event.ctrl or event.alt or event.meta { return }
   match event.key {
     " " | "Enter" | "Backspace" if event.repeat => {}
-    " " if game.phase == :playing or event.target_is_self => game.press()
+    " " if game.phase is :playing | :waiting or event.target_is_self => game.press()
     "Backspace" => game.peel()
     "ArrowRight" => game.hurry(true)
     "Escape" if game.phase == :playing => game.pause()

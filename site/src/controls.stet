@@ -42,6 +42,8 @@ view MainButton() {
   >
     if game.phase == :playing {
       <Icon name={icons.flip_vertical_2}/>"Flip"
+    } else if game.phase == :waiting {
+      "Let it set"
     } else {
       <Icon name={icons.play}/>
       if game.phase == :paused { "Resume" } else { "Start" }

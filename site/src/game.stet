@@ -12,7 +12,7 @@ import ./sound { Speaker }
 import ./touches { Contact, Touches }
 import ./tunes { Note }
 
-pub type Phase = ready | playing | paused | finished
+pub type Phase = ready | playing | paused | waiting | finished
 
 pub var level = saved.portfolio.next_level()
 pub var round = new_round(@level)
@@ -22,8 +22,10 @@ pub var is_hurrying = false
 pub var marks_mistakes = true
 var touches = Touches()
 
-// The verdict is shown exactly when the last sheet has been put away.
-tested claim (@phase == :finished) == (@round.in_hand is none)
+// Once the last sheet has been put away, the border waits, or else it has set and has its verdict.
+tested claim (@phase is :waiting | :finished) == (@round.in_hand is none)
+tested claim (@phase == :waiting) == @round.is_waiting()
+tested claim (@phase == :finished) == @round.is_finished()
 
 pub live border = @round.border()
 pub live wet_cells = @round.wet_cells()
@@ -76,13 +78,18 @@ pub fn press() {
   Speaker.wake()
   if not takes_presses() { return }
   @touches.call_off()
-  if @phase == :playing { @motion.flip() } else { play() }
+  match @phase {
+    :playing => @motion.flip()
+    :waiting => finish()
+    else => play()
+  }
 }
 
 fn takes_presses() -> Bool {
   match @phase {
     :ready | :paused => true
     :playing => not settle.running and @motion.flip_time is none
+    :waiting => not settle.running and not choose.running
     :finished => false
   }
 }
@@ -97,6 +104,10 @@ pub fn peel() {
   @touches.call_off()
   @round.peel()
   @motion.end_rest()
+  if @phase == :waiting {
+    @phase = :playing
+    settle.stop()
+  }
 }
 
 pub fn land_finger(contact: Contact) { @touches.land(contact, takes_presses()) }
@@ -118,7 +129,7 @@ fn play() {
 }
 
 // Presses are ignored while this runs, so that a double click on Start doesn't also flip, and a
-// press that was meant for Flip doesn't clear a finished border away.
+// press that was meant for Flip doesn't set a waiting border or clear a finished one away.
 action settle(time: Duration) {
   restart if running
 
@@ -168,9 +179,15 @@ fn advance(seconds: F64) {
     }
     :lifted => {
       @round.lift()
-      if @round.in_hand is none { finish() }
+      if @round.is_waiting() { wait_to_set() } else if @round.in_hand is none { finish() }
     }
   }
+}
+
+fn wait_to_set() {
+  @phase = :waiting
+  @is_hurrying = false
+  settle(1s)
 }
 
 fn finish() {

@@ -146,7 +146,8 @@ test "a game has three peels, and the next game has three more" {
   expect tab.is_disabled(peel_button) and peels_left(tab) == 0 and tally(tab) == [85, 7, 4]
   expect tab.count(css(".wet")) == 0 and tab.count(css(".fading")) == 1
 
-  flips = 4 + finish_blindly(tab)
+  var flips = 0
+  always(() => not tab.is_visible("Let it set"), () => flips = 4 + finish_blindly(tab))
   expect tab.has_text(role(:status), "in {flips} flips and 3 peels.")
   tab.click("Play again")
   expect peels_left(tab) == 3

@@ -99,6 +99,11 @@ pub fn finish_blindly(tab: BrowserTab) -> Int {
   tab.set_frame_rate(10)
   for flips in 0..1000 {
     if not tab.is_visible(role(:button, "Flip")) {
+      if tab.is_visible("Let it set") {
+        wait(1s)
+        tab.press("space")
+      }
+
       read_the_verdict()
       return flips
     }

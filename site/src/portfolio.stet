@@ -83,7 +83,7 @@ pub fn Portfolio.next_level(self) -> Level {
 
 // The copy of a finished round that's saved.
 pub fn Work.new(level: Level, round: Round) -> Work {
-  require round.in_hand is none
+  require round.is_finished()
   claim result.level == level and result.score == round.score()
   claim result.tiles.size == round.border().cells.size
   claim every i, cell in round.border().cells { cell.laid == result.tiles[i] }

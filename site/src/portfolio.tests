@@ -48,6 +48,7 @@ test "a botched game ends on every wall, and hangs in the gallery as it was fini
     round.lift()
   }
 
+  round.let_set()
   var portfolio = Portfolio {}
   portfolio.offer(Work(level, round))
   work = portfolio.best(level) else panic("it wasn't kept")

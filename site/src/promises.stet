@@ -134,7 +134,7 @@ pub proof fn no_tile_is_stranded(mosaic: Mosaic, sheet: Size, index: Size, i: Si
 
 // The gallery draws just the border that the player finished, and its score counts every mistake.
 pub proof fn saved_border_keeps_mistakes(level: Level, round: Round, work: Work, shown: Border?) {
-  require round.in_hand is none and round.dealt.has_design(designs.design(level))
+  require round.is_finished() and round.dealt.has_design(designs.design(level))
   require work == Work(level, round) and shown == work.border()
   claim work.fits() and shown == round.border()
   claim work.score.wrong == round.mosaic.misplaced_count()

@@ -73,6 +73,8 @@ pub fn Round.wet_cells(self) -> List<Cell> {
     result.has(cell) == (cell.shows(@mosaic) and not cell.shows(@dry))
   }
 
+  claim result.count(cell => cell.is_wrong()) == @mosaic.misplaced_count() - @dry.misplaced_count()
+
   newly_filled(@dry, @mosaic)
 }
 
@@ -150,6 +152,18 @@ pub fn Round.peel(edit self) {
   @in_hand = @mosaic.top_sheet()
   @peels += 1
 }
+
+// The last gap is filled, but the player may want to peel that flip off.
+pub fn Round.is_waiting(self) -> Bool {
+  claim result == (@in_hand is none and @mosaic.misplaced_count() > @dry.misplaced_count())
+
+  // The player is never kept waiting without a peel to use.
+  claim if result { @has_wet_tiles() and @peels < 3 }
+
+  @in_hand is none and @wet_cells().count(cell => cell.is_wrong()) > 0
+}
+
+pub fn Round.is_finished(self) -> Bool { @in_hand is none and not @has_wet_tiles() }
 
 pub fn Round.let_set(edit self) {
   claim identical(self, Round { ..old self, dry: @mosaic })

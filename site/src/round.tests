@@ -106,3 +106,19 @@ test "a peel undoes the last flip that stuck a tile, three times a game" (steps:
     expect round.peels == peels
   }
 }
+
+test "a border waits only if its last flip laid a wrong tile, and a peel is left" {
+  peels = each(0..=3)
+  var round = Round(sample())
+  for _ in 0..peels {
+    flip(edit round, 1)
+    round.peel()
+  }
+
+  for hinge in [5, 0, 0, 4, 1] { flip(edit round, hinge) }
+
+  expect round.in_hand is none and round.is_waiting() == (peels < 3)
+  round.let_set()
+  round.peel()
+  expect round.is_finished() and not round.is_waiting() and round.peels == peels
+}

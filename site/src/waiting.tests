@@ -1,0 +1,108 @@
+// A border whose last flip laid a wrong tile, and that waits to be peeled or to set.
+import test_tabs { BrowserTab, css, open_tab, role, wait }
+import ./eyes { shapes_in }
+import ./player {
+  Earplugs, flip_at, flip_late, peel_button, peels_left, right_hinge, slide_to, speed, start, tally,
+}
+import ./sound { Speaker }
+
+with test_tabs, Speaker = Earplugs {}
+
+data Scrap { hinge: Int, is_wrong: Bool }
+
+// Lays three sheets rightly and the fourth late, which leaves a tile and a gap in each row.
+fn leave_scraps(tab: BrowserTab) -> List<Scrap> {
+  start(tab)
+  for _ in 0..3 { flip_at(tab, right_hinge(tab)) }
+
+  _ = flip_late(tab)
+  gaps = shapes_in(tab, ".wall .sketch")
+  shapes_in(tab, ".sheet").map(tile => Scrap {
+    hinge: gaps[tile.row].column + 1 + tile.column,
+    is_wrong: tile.letter != gaps[tile.row].letter,
+  })
+}
+
+// Returns the last flip's hinge, about a fifth of a second after that flip has ended.
+fn lay_scraps(tab: BrowserTab, ends_wrong: Bool = true) -> Int {
+  scraps = leave_scraps(tab).sorted_by(scrap => scrap.is_wrong == ends_wrong)
+  expect scraps.size == 4 and scraps[3].is_wrong == ends_wrong
+  for scrap in scraps { flip_at(tab, scrap.hinge) }
+
+  scraps[3].hinge
+}
+
+test "a border that ends on a wrong tile waits, can be peeled, and is saved once it has set" {
+  set_time_limit(120s)
+  tab = open_tab("/")
+  last = lay_scraps(tab)
+  [0, wrong, 8] = tally(tab) else panic("not the counts")
+  expect tab.is_visible("Let it set") and tab.stored(:local, "portfolio") is none
+  wait(300ms)
+  tab.press("space")
+  tab.press("escape")
+  tab.hide()
+  tab.show()
+  expect tab.is_visible("Let it set") and tab.is_disabled("Pause")
+
+  tab.click("Knossos")
+  tab.click("Keep working")
+  expect tab.is_visible("Let it set")
+  tab.click(peel_button)
+  expect tally(tab) == [1, wrong - 1, 8] and speed(tab) == 3.0
+
+  flip_at(tab, last)
+  wait(2s)
+  laid = shapes_in(tab, ".wall .laid")
+  tab.press("space")
+  percent = 100 * (108 - wrong) / 108
+  expect tab.texts(role(:status)) == [
+    "{percent}% right, in 9 flips and 1 peel. The wall keeps {wrong} wrong tiles for all to see.",
+  ]
+  expect laid.size == 192 and shapes_in(tab, ".choice-ostia .laid") == laid
+}
+
+test "a last flip that's right doesn't wait, whatever wrong tiles have set" {
+  set_time_limit(120s)
+  tab = open_tab("/")
+  _ = lay_scraps(tab, ends_wrong: false)
+  expect tab.has_text(role(:status), "% right, in 8 flips. The wall keeps")
+}
+
+test "each press that would have flipped sets a waiting border, but not in the first second" {
+  set_time_limit(120s)
+  tab = open_tab("/")
+  _ = lay_scraps(tab)
+  way = each(0..4)
+  for is_early in [true, false] {
+    wait(600ms)
+    match way {
+      0 => tab.click(css(".stage"))
+      1 => tab.click("Let it set")
+      2 => tab.press("enter")
+      else => tab.press_in("Mute", "space")
+    }
+
+    expect tab.is_visible("Play again") == not is_early
+  }
+}
+
+test "a peel in the first second resumes play at once, and without a hurry" {
+  set_time_limit(120s)
+  tab = open_tab("/")
+  scraps = leave_scraps(tab).sorted_by(scrap => scrap.is_wrong)
+  for scrap in scraps[..3] { flip_at(tab, scrap.hinge) }
+
+  slide_to(tab, scraps[3].hinge)
+  tab.press("space")
+  tab.key_down("right")
+  wait(1s)
+  tab.press("backspace")
+  expect tab.attribute("Hurry", "aria-pressed") == "false" and peels_left(tab) == 2
+  tab.press("space")
+  wait(1s)
+  expect tally(tab)[2] == 9 and tab.is_visible("Let it set")
+
+  tab.reload()
+  expect tab.browser_messages() == ["Leave site?"] and tab.stored(:local, "portfolio") is none
+}
