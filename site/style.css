@@ -59,6 +59,10 @@ hgroup p { margin: 0; color: var(--faded) }
   .panel h2 { font-size: 1.5rem }
 }
 
+@media (orientation: portrait) and (max-height: 700px) {
+  .panel { gap: 0.375rem }
+}
+
 @media (prefers-reduced-motion: reduce) {
   *, ::after { animation: none !important }
 }

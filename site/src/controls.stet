@@ -84,7 +84,7 @@ view PeelButton() {
     disabled={not game.can_peel()}
     on.click={peel()}
   >
-    <Icon name={icons.sticker}/>"Peel"<b>{@left}</b>
+    <Icon name={icons.sticker}/><span>"Peel "<b>{@left}</b></span>
   </button>
 }
 

@@ -1,6 +1,8 @@
 // These need a real browser, since they measure where things are on the screen. They use the real
 // speaker too.
-import test_tabs { BoundingBox, BrowserTab, css, open_tab, wait }
+import test_tabs { BoundingBox, BrowserTab, css, open_blank_tab, open_tab, wait }
+import ./levels { Level }
+import ./player { peel_button }
 
 with test_tabs
 
@@ -40,6 +42,33 @@ test "the wall and the button fit the window together, even while the sheet is t
 
 fn is_within(box: BoundingBox, width: Int, height: Int) -> Bool {
   0.0 <= box.x <= F64(width) - box.width and 0.0 <= box.y <= F64(height) - box.height
+}
+
+test "the wall and all four buttons show on the smallest phone, and stay put as tiles are laid" {
+  set_time_limit(120s)
+  tab = open_blank_tab()
+  tab.add_touch_screen()
+  tab.resize(320, 568)
+  tab.visit("/")
+  tab.set_frame_rate(10)
+  tab.tap(Level.all[each(0..8)].title)
+  tab.press("space")
+  wait(1s)
+
+  targets = ["Flip", "Hurry", peel_button, "Pause"]
+  buttons = targets.map(target => tab.bounding_box(target))
+  expect is_within(tab.bounding_box(css(".wall")), 320, 568)
+  for box in buttons {
+    expect is_within(box, 320, 568) and min(box.width, box.height) >= 44.0
+  }
+
+  expect buttons[1..].all(box => box.width < buttons[0].width)
+
+  for key in ["space", "backspace"] {
+    tab.press(key)
+    wait(2s)
+    expect targets.map(target => tab.bounding_box(target)) == buttons
+  }
 }
 
 test "the whole wall shows on a small phone that's held sideways" {
