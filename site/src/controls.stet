@@ -2,6 +2,8 @@
 import icons { Icon }
 import ./game
 import ./levels { advice }
+import ./stage { contact_of }
+import ./touches { Contact, Touches }
 import ./wording { describe_landing, describe_peel }
 
 pub view Controls() {
@@ -68,9 +70,17 @@ view HurryButton() {
   </button>
 }
 
-// This waits for a click, so that a swipe that starts here spends no peel.
+// This waits for a click, so that a swipe that starts here spends no peel. A browser makes no click
+// of a tap while another finger is down, as on Hurry, so the button also tells taps for itself.
 view PeelButton() {
+  var touches = Touches()
   live left = game.round.peels_left()
+
+  // A button that's disabled under a finger may never hear it lift, so each landing starts afresh.
+  fn land(contact: Contact) {
+    @touches = Touches()
+    @touches.land(contact, game.can_peel())
+  }
 
   // A peel disables this button, so the focus has to go elsewhere.
   fn peel() {
@@ -83,8 +93,11 @@ view PeelButton() {
     aria-label="Peel ({@left} left)"
     disabled={not game.can_peel()}
     on.click={peel()}
+    on.pointerdown={if event.touch { land(contact_of(event)) }}
+    on.pointermove={@touches.move(contact_of(event))}
+    on.pointerup={if @touches.lift(contact_of(event)) { peel() }}
   >
-    <Icon name={icons.sticker}/><span>"Peel "<b>{@left}</b></span>
+    <Icon name={icons.undo_2}/><span>"Peel "<b>{@left}</b></span>
   </button>
 }
 

@@ -36,7 +36,7 @@ fn press_wall(event: PointerEvent) {
   if event.touch { game.land_finger(contact_of(event)) } else if event.button == 0 { game.press() }
 }
 
-fn contact_of(event: PointerEvent) -> Contact {
+pub fn contact_of(event: PointerEvent) -> Contact {
   Contact { finger: event.id, x: event.client_x, y: event.client_y, time: event.time_stamp }
 }
 

@@ -1,7 +1,9 @@
 // Touches on the wall. These need a real browser, which takes a pinch or a swipe over for itself.
 import test_tabs { BrowserTab, css, open_blank_tab, open_tab, wait }
 import ./eyes { shapes_in }
-import ./player { Earplugs, position, right_hinge, slide_to, speed, tally }
+import ./player {
+  Earplugs, flip_at, peel_button, peels_left, position, right_hinge, slide_to, speed, tally,
+}
 import ./sound { Speaker }
 
 with test_tabs, Speaker = Earplugs {}
@@ -239,6 +241,50 @@ test "the second of two quick taps on a waiting wall doesn't hold the sheet, or 
   expect (position(tab) - landed_at - 1.2).abs() < 0.01
   tab.finger_up()
   expect (speed(tab), tally(tab)) == (3.0, [108, 0, 0])
+}
+
+fn lay_a_sheet(tab: BrowserTab) {
+  flip_at(tab, right_hinge(tab))
+  wait(2s)
+}
+
+test "a peel calls off a tap on the wall, and a swipe that starts on Peel spends none" {
+  set_time_limit(120s)
+  tab = open_phone()
+  start(tab)
+  lay_a_sheet(tab)
+  tab.finger_down(wall, 150.0, 150.0)
+  wait(100ms)
+  if each(true, false) {
+    tab.press("backspace")
+  } else {
+    tab.finger_down(peel_button, 20.0, 20.0, finger: 2)
+    tab.finger_up(finger: 2)
+  }
+
+  tab.finger_up()
+  expect (speed(tab), tally(tab)) == (3.0, [108, 0, 1])
+
+  lay_a_sheet(tab)
+  tab.finger_down(peel_button, 20.0, 20.0)
+  tab.finger_move(peel_button, 20.0, -140.0)
+  tab.finger_up()
+  wait(1s)
+  expect tally(tab) == [81, 0, 2] and peels_left(tab) == 2
+}
+
+test "a tap on Peel spends one peel and a swipe none, even while another finger holds Hurry" {
+  set_time_limit(120s)
+  tab = open_phone()
+  start(tab)
+  lay_a_sheet(tab)
+  if each(false, true) { tab.finger_down("Hurry", 20.0, 20.0, finger: 2) }
+  is_swipe = each(false, true)
+  tab.finger_down(peel_button, 20.0, 40.0)
+  if is_swipe { tab.finger_move(peel_button, 20.0, 10.0) }
+  tab.finger_up()
+  wait(1s)
+  expect (tally(tab), peels_left(tab)) == if is_swipe { ([81, 0, 1], 3) } else { ([108, 0, 1], 2) }
 }
 
 test "a mouse on the wall flips as it's pressed, and not again as it's let go" {
