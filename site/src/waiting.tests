@@ -1,5 +1,5 @@
 // A border whose last flip laid a wrong tile, and that waits to be peeled or to set.
-import test_tabs { BrowserTab, css, open_tab, role, wait }
+import test_tabs { BrowserTab, css, open_blank_tab, open_tab, role, wait }
 import ./eyes { shapes_in }
 import ./player {
   Earplugs, flip_at, flip_late, peel_button, peels_left, right_hinge, slide_to, speed, start, tally,
@@ -105,4 +105,23 @@ test "a peel in the first second resumes play at once, and without a hurry" {
 
   tab.reload()
   expect tab.browser_messages() == ["Leave site?"] and tab.stored(:local, "portfolio") is none
+}
+
+test "a tap on Let it set doesn't also work the switch that comes up under the finger" {
+  set_time_limit(240s)
+  tab = open_blank_tab()
+  tab.add_touch_screen()
+  tab.resize(320, 568)
+  tab.visit("/")
+  _ = lay_scraps(tab)
+  wait(1s)
+  finger = tab.bounding_box("Let it set").y + 3.0
+  tab.finger_down("Let it set", 40.0, 3.0)
+  wait(100ms)
+  label = tab.bounding_box(css(".verdict label"))
+  expect label.y < finger < label.y + label.height
+  tab.finger_up()
+  expect tab.is_checked("Mark the wrong tiles")
+  tab.tap("Mark the wrong tiles")
+  expect not tab.is_checked("Mark the wrong tiles")
 }
