@@ -22,7 +22,7 @@ claim never uses Mosaic.flipped except [Round.slap]
 claim never uses Round.slap except [game.advance]
 claim never uses Round.lift except [game.advance]
 claim never uses Motion.advance except [game.advance]
-claim never uses saved.offer except [game.finish]
+claim never uses saved.offer except [game.hang]
 claim before Round.slap { Motion.advance returned some(:slapped) }
 claim before Round.lift { Motion.advance returned some(:lifted) }
 
@@ -33,6 +33,12 @@ claim before Round.slap(_, hinge) {
 claim before saved.offer(work) {
   any Work.new returned made { made == work }
 }
+
+// Only the player's peel takes tiles off, and only when it's allowed. Wet tiles are only told to
+// set as the border is finished.
+claim never uses Round.peel except [game.peel]
+claim before Round.peel { game.can_peel returned true }
+claim never uses Round.let_set except [game.finish]
 
 // Only a press starts a flip.
 claim never uses Motion.flip except [game.press]

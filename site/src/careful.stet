@@ -81,7 +81,7 @@ fn flip_at(edit round: Round, edit motion: Motion, joint: Size, pace: F64, edit 
   motion.flip()
   prove motion.is_in_range() and motion.hinge() == ahead
   wait_for_beat(edit motion, :slapped, pace, edit frames)
-  prove motion.hinge() == ahead
+  prove motion.is_in_range() and motion.hinge() == ahead
   round.slap(motion.hinge())
   wait_for_beat(edit motion, :lifted, pace, edit frames)
   round.lift()

@@ -194,6 +194,17 @@ fn finish() {
   @round.let_set()
   @phase = :finished
   settle(1s)
+}
+
+// A save can run other handlers, so it's kept out of the press that finishes a border. No new wall
+// can start for a second, so this never misses one.
+task hang_when_finished {
+  run while @phase == :finished
+
+  hang()
+}
+
+fn hang() {
   work = Work(@level, @round)
   saved.offer(work)
   sound_out(tunes.fanfare(work.score.stars()))

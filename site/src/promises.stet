@@ -104,6 +104,40 @@ pub proof fn laid_tiles_stay(before: Mosaic, sheet: Size, hinge: Size) {
   }
 }
 
+// After a flip that sticks a tile, and any number that find no room, a peel leaves the wall and
+// every sheet just as they were, with the same sheet in hand. It returns whether it came to that.
+pub fn flip_and_peel(edit round: Round, hinge: Int, misses: [Int]) -> Bool {
+  require round.peels < 3 and round.in_hand is not none
+  claim if result {
+    round.mosaic == old round.mosaic
+      and round.in_hand == old round.in_hand
+      and round.peels == old round.peels + 1
+      and round.flips >= old round.flips + 1
+      and not round.has_wet_tiles()
+  }
+
+  before = round.mosaic
+  round.slap(hinge)
+  round.lift()
+  after = round.mosaic
+  if after == before { return false }
+
+  for miss in misses {
+    round.slap(miss)
+    round.lift()
+    if round.mosaic != after { return false }
+  }
+
+  round.peel()
+  true
+}
+
+// A tile that has set is in the same cell of the wall, whatever is wet around it.
+pub proof fn set_tiles_are_in_the_wall(round: Round, cell: Cell) {
+  require cell.shows(round.dry) and cell.laid is not none
+  claim round.border().cells.has(cell)
+}
+
 // However badly the game has gone, the sheets run out exactly when the last gap is filled.
 pub proof fn ends_when_full(mosaic: Mosaic) {
   claim (mosaic.top_sheet() is none) == every row in mosaic.rows { row.is_full() }
