@@ -20,7 +20,7 @@ fn cross(ring: Ring, cell: Cell) -> Text {
 
 // Rings each wet tile with water. That's drawn in the joints, so it doesn't tint the tile.
 view Wet(ring: Ring, cells: [Cell]) {
-  outlines = cells.map(cell => polygon(scaled(ring.corners(cell.row, cell.column), 0.94)))
+  outlines = cells.map(cell => polygon(ring.corners(cell.row, cell.column)))
 
   <path class="wet" d={outlines.join("")}/>
 }
