@@ -26,6 +26,7 @@ pub fn border_of(mosaic: Mosaic) -> Border {
       if cell.shows(mosaic) and cell.row < index { cells.has(cell) }
     }
 
+    // The counts of cells keep up with the counts of tiles, a row at a time.
     invariant cells.count(cell => cell.laid is none)
       == mosaic.rows[..index].sum(done => done.loose_count())
     invariant cells.count(cell => cell.is_wrong())

@@ -161,7 +161,6 @@ pub proof fn no_tile_is_stranded(mosaic: Mosaic, sheet: Size, index: Size, i: Si
   if row.tiles[i].place is :paper(_, depth)
       and range_list(0, mosaic.columns).first_where(column => row.is_free(column)) is some(gap) {
     hinge = depth_for(depth, gap, mosaic.columns)
-    prove landing(hinge, depth, mosaic.columns) == gap
     prove mosaic.flipped(sheet, hinge).rows[index].tiles[i].place is :wall(_)
   }
 }
