@@ -42,7 +42,11 @@ test "a mistimed flip lands mirrored, and the tiles that find no room ride back"
   stuck = reflected(sheet, hinge).filter(tile => gaps[tile.row][tile.column] == '_')
   wrong = stuck.count(tile => Char(ostia_design()[tile.row][tile.column]) != tile.letter)
   expect grid(shapes_in(tab, ".wall .laid")) == grid(before + stuck)
-  expect grid(shapes_in(tab, ".sheet") + reflected(stuck, hinge)) == grid(sheet)
+
+  // The sheet is trimmed, so the first tile that rides back is in the last column before the edge.
+  left = sheet.filter(tile => not reflected(stuck, hinge).has(tile))
+  blank = 47 - (left.map(tile => tile.column).max() else panic("none rode back"))
+  expect shapes_in(tab, ".sheet") == left.map(tile => Seen { ..tile, column: tile.column + blank })
   expect shapes_of(tab, css(".fresh .over"), 'x', 4).size == wrong
   expect wrong > 0 and tally(tab) == [108 - stuck.size, wrong, 1]
   expect tab.is_visible("{stuck.size} tiles stuck, {wrong} wrong. {27 - stuck.size} ride back.")
@@ -203,13 +207,13 @@ test "a later wall is slow and guided only if that's chosen, and the choice is r
   expect tab.attribute("Slow and guided", "aria-pressed") == "true"
 }
 
-test "flipping again in the same place finds no room, and changes nothing but the count" {
+test "a flip over tiles that were just laid finds no room, and changes nothing but the count" {
   tab = open_tab("/")
   tab.click("Start")
-  flip_at(tab, right_hinge(tab) + 1)
+  late = right_hinge(tab) + 1
+  flip_at(tab, late)
   before = (shapes_in(tab, ".wall .laid"), shapes_in(tab, ".sheet"))
-  tab.press("space")
-  wait(1s)
+  flip_at(tab, late + 1)
   expect (shapes_in(tab, ".wall .laid"), shapes_in(tab, ".sheet")) == before
   expect tab.is_visible("No room there. The whole sheet rides back.") and tally(tab)[2] == 2
 }

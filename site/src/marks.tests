@@ -15,7 +15,7 @@ test "the last tiles to stick look wet, and their wrong ones are crossed, until 
   tab.set_frame_rate(20)
   tab.click("Start")
   late = right_hinge(tab) + 1
-  for hinge in [late, late + 7] {
+  for hinge in [late, late + 15] {
     before = shapes_in(tab, ".wall .laid")
     flip_at(tab, hinge)
     stuck = shapes_in(tab, ".wall .laid").filter(tile => not before.has(tile))
@@ -23,7 +23,7 @@ test "the last tiles to stick look wet, and their wrong ones are crossed, until 
     expect (stuck.size, wrong.size) == if hinge == late { (23, 7) } else { (3, 0) }
 
     if hinge == late {
-      flip_at(tab, hinge)
+      flip_at(tab, late + 1)
       expect tab.is_visible("No room there. The whole sheet rides back.")
     }
 

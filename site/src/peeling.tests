@@ -89,7 +89,7 @@ test "Backspace during a flip never peels, and a flip with no room leaves the ti
   tab.key_up("backspace")
   expect tally(tab) == [85, 7, 1] and peels_left(tab) == 3
 
-  flip_at(tab, late)
+  flip_at(tab, late + 1)
   expect tab.is_visible("No room there. The whole sheet rides back.")
   tab.click(peel_button)
   expect tally(tab) == [108, 0, 2] and tab.is_visible("23 tiles peeled off. 2 peels left.")

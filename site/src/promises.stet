@@ -37,7 +37,8 @@ pub proof fn drawn_tiles_land_mirrored(
   claim after.tiles_on(sheet).has(tile) == (cell.laid is not none)
 
   columns = before.mosaic.columns
-  prove tile.is_on(before.mosaic, sheet) and cell.shows(before.mosaic)
+  offcut = before.offcut_of(sheet)
+  prove tile.is_on(before.mosaic, sheet, offcut) and cell.shows(before.mosaic)
   prove 0 <= tile.depth < columns
   prove cell.column == landing(hinge.floor_mod(columns), tile.depth, columns)
   prove is_flip(
@@ -47,7 +48,7 @@ pub proof fn drawn_tiles_land_mirrored(
     hinge.floor_mod(columns),
   )
   prove Cell { ..cell, laid: cell.laid else tile.color }.shows(after.mosaic)
-  prove tile.is_on(after.mosaic, sheet) == (cell.laid is not none)
+  prove tile.is_on(after.mosaic, sheet, offcut) == (cell.laid is not none)
 }
 
 // A cell that no tile comes down on looks just as it did.

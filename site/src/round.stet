@@ -4,7 +4,12 @@ import ./colors { Color }
 import ./mosaic { Mosaic }
 import ./score { Peels, Score, most_peels }
 
+// A tile as it's drawn. Its depth is counted from the leading edge that its sheet has now.
 pub data Glued { row: Int, depth: Int, color: Color }
+
+// What's left of a sheet's paper, in columns. `offcut` is how many have been cut off its front.
+// Trimming moves the edge up to the tiles, and never touches a tile.
+pub data Paper { offcut: Size, width: Size }
 
 // The cells that a flip filled, and how many tiles rode back on the paper.
 pub data Landing { stuck: List<Cell>, returned: Int }
@@ -12,11 +17,14 @@ pub data Landing { stuck: List<Cell>, returned: Int }
 pub type Move = flipped(Landing) | peeled(tiles: Int)
 
 // `dry` is the mosaic with its wet tiles still on their sheet, so its wall has those that have set.
+// `trimmed` is the paper in hand once it's been trimmed, and `dry_trimmed` is what a peel restores.
 pub type Round {
   pub readonly dealt: Mosaic,
   pub readonly mosaic: Mosaic,
   pub readonly dry: Mosaic,
   pub readonly in_hand: Size?,
+  pub readonly trimmed: Paper? = none,
+  pub readonly dry_trimmed: Paper? = none,
   pub readonly flips: Int = 0,
   pub readonly peels: Peels = 0,
   pub readonly last_move: Move? = none,
@@ -79,27 +87,37 @@ pub fn Round.wet_cells(self) -> List<Cell> {
 }
 
 pub fn Round.tiles_on(self, sheet: Size) -> List<Glued> {
-  claim every glued: Glued { result.has(glued) == glued.is_on(@mosaic, sheet) }
+  claim every glued: Glued {
+    result.has(glued) == glued.is_on(@mosaic, sheet, @offcut_of(sheet))
+  }
+
   claim result.size == @mosaic.count_on(sheet)
 
-  glued_to(@mosaic, sheet)
+  glued_to(@mosaic, sheet, @offcut_of(sheet))
 }
 
-// A sheet's width in columns, which stays the same as its tiles come off.
+// How many columns have been cut off the front of a sheet.
+pub fn Round.offcut_of(self, sheet: Size) -> Size {
+  if @in_hand == sheet and @trimmed is some(paper) { paper.offcut } else { 0 }
+}
+
+// A sheet's width in columns, which stays the same as its tiles come off, until it's trimmed.
 pub fn Round.width_of(self, sheet: Size) -> Int {
   claim every glued in @tiles_on(sheet) { glued.depth < result }
 
+  if @in_hand == sheet and @trimmed is some(paper) { return paper.width }
   prove every glued in @tiles_on(sheet) {
-    glued.is_on(@dealt, sheet) and glued_to(@dealt, sheet).has(glued)
+    glued.is_on(@dealt, sheet, 0) and glued_to(@dealt, sheet, 0).has(glued)
   }
 
-  glued_to(@dealt, sheet).map(tile => tile.depth + 1).max() else 0
+  glued_to(@dealt, sheet, 0).map(tile => tile.depth + 1).max() else 0
 }
 
 // Presses the sheet into the wall. It stays in hand until it's lifted, even if it's now bare.
 pub fn Round.slap(edit self, hinge: Int) {
   claim match old @in_hand {
-    some(sheet) => @mosaic == (old @mosaic).flipped(sheet, hinge.floor_mod(@mosaic.columns))
+    some(sheet) => @mosaic
+        == (old @mosaic).flipped(sheet, (hinge - @offcut_of(sheet)).floor_mod(@mosaic.columns))
       and @in_hand == sheet
       and @flips == old @flips + 1
     none => identical(self, old self)
@@ -115,26 +133,50 @@ pub fn Round.slap(edit self, hinge: Int) {
 
   sheet = @in_hand else return
   before = @mosaic
-  @mosaic = @mosaic.flipped(sheet, hinge.floor_mod(@mosaic.columns))
+
+  // The mosaic counts depths from the edge that was dealt, which would land short of this hinge.
+  @mosaic = @mosaic.flipped(sheet, (hinge - @offcut_of(sheet)).floor_mod(@mosaic.columns))
   @flips += 1
   if @mosaic != before {
     @dry = if @peels < most_peels { before } else { @mosaic }
+    @dry_trimmed = @trimmed
   }
 
   @last_move =
     :flipped(Landing { stuck: newly_filled(before, @mosaic), returned: @tiles_on(sheet).size })
 }
 
-// Brings the sheet back for another pass, or takes the next one if it's bare.
+// Brings the sheet back for another pass, or takes the next one if it's bare. One that comes back
+// is trimmed if any of its tiles stuck.
 pub fn Round.lift(edit self) {
   claim @in_hand == @mosaic.top_sheet()
   claim @mosaic == old @mosaic and @flips == old @flips and @last_move == old @last_move
   claim @dry == old @dry
 
-  @in_hand = @mosaic.top_sheet()
+  next = @mosaic.top_sheet()
+  if next != @in_hand {
+    @in_hand = next
+    @trimmed = none
+  } else if next is some(sheet) and @has_scraps() {
+    @trimmed = paper_under(glued_to(@mosaic, sheet, 0))
+  }
 }
 
-// Takes each wet tile back to its spot on the paper, and that sheet back in hand.
+// Whether the last move was a flip that stuck some tiles, and left others on the paper.
+pub fn Round.has_scraps(self) -> Bool {
+  @last_move is some(:flipped(landing)) and landing.stuck.size > 0 and landing.returned > 0
+}
+
+// The columns from the first of these tiles to the last.
+fn paper_under(tiles: [Glued]) -> Paper {
+  require not tiles.is_empty()
+
+  depths = tiles.map(tile => tile.depth)
+  (first, last) = (depths.min() else never, depths.max() else never)
+  Paper { offcut: first, width: last - first + 1 }
+}
+
+// Takes each wet tile back to its spot on the paper, and that sheet back in hand as it was.
 pub fn Round.peel(edit self) {
   claim @mosaic == old @dry and @dry == old @dry and @flips == old @flips
   claim if old @mosaic == old @dry {
@@ -150,6 +192,7 @@ pub fn Round.peel(edit self) {
   @last_move = :peeled(@wet_cells().size)
   @mosaic = @dry
   @in_hand = @mosaic.top_sheet()
+  @trimmed = @dry_trimmed
   @peels += 1
 }
 
@@ -173,15 +216,15 @@ pub fn Round.let_set(edit self) {
 
 pub fn Landing.wrong_count(self) -> Int { @stuck.count(cell => cell.is_wrong()) }
 
-fn glued_to(mosaic: Mosaic, sheet: Size) -> List<Glued> {
-  claim every glued: Glued { result.has(glued) == glued.is_on(mosaic, sheet) }
+fn glued_to(mosaic: Mosaic, sheet: Size, offcut: Size) -> List<Glued> {
+  claim every glued: Glued { result.has(glued) == glued.is_on(mosaic, sheet, offcut) }
   claim result.size == mosaic.count_on(sheet)
 
   var tiles = List<Glued>()
   for index, row in mosaic.rows {
     for tile in row.tiles {
       if tile.place is :paper(owner, depth) and owner == sheet {
-        tiles.push(Glued { row: index, depth, color: tile.color })
+        tiles.push(Glued { row: index, depth: depth - offcut, color: tile.color })
       }
     }
   }
@@ -189,12 +232,12 @@ fn glued_to(mosaic: Mosaic, sheet: Size) -> List<Glued> {
   tiles
 }
 
-pub spec fn Glued.is_on(self, mosaic: Mosaic, sheet: Size) -> Bool {
+pub spec fn Glued.is_on(self, mosaic: Mosaic, sheet: Size, offcut: Size) -> Bool {
   0 <= @row < mosaic.rows.size and any tile in mosaic.rows[@row].tiles {
     tile.color == @color
       and tile.place is :paper(owner, depth)
       and owner == sheet
-      and depth == @depth
+      and depth == @depth + offcut
   }
 }
 

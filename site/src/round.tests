@@ -24,14 +24,16 @@ test "a sheet that's flipped into another's gap keeps the tile that didn't fit" 
   round.slap(5)
   round.lift()
   expect outcome(round) == (2, 2, 1) and round.in_hand == 0
-  expect round.tiles_on(0) == [Glued { row: 0, depth: 1, color: :blue }]
+  expect round.tiles_on(0) == [Glued { row: 0, depth: 0, color: :blue }]
   expect round.border().wrong_count() == 2
 }
 
-test "the paper keeps its width when its last column comes off" {
+test "the paper keeps its width when its last column comes off, until it's lifted" {
   var round = Round(sample())
   round.slap(0)
   expect outcome(round) == (1, 1, 2) and round.width_of(0) == 2
+  round.lift()
+  expect round.width_of(0) == 1
 }
 
 test "a hinge on a later pass is the same hinge" {
@@ -59,9 +61,9 @@ test "wet tiles set when a later flip sticks a tile, and not when it finds no ro
   var round = Round(sample())
   flip(edit round, 5)
   first = round.mosaic
-  flip(edit round, 5)
+  flip(edit round, 6)
   expect outcome(round) == (0, 0, 1) and round.wet_cells().size == 2
-  flip(edit round, 0)
+  flip(edit round, 1)
   expect round.wet_cells().size == 1
   round.peel()
   expect round.mosaic == first and round.border().wrong_count() == 2
@@ -115,7 +117,7 @@ test "a border waits only if its last flip laid a wrong tile, and a peel is left
     round.peel()
   }
 
-  for hinge in [5, 0, 0, 4, 1] { flip(edit round, hinge) }
+  for hinge in [5, 1, 0, 5, 2] { flip(edit round, hinge) }
 
   expect round.in_hand is none and round.is_waiting() == (peels < 3)
   round.let_set()

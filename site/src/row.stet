@@ -3,7 +3,7 @@
 import ./colors { Color }
 
 // A tile is in the wall or on a sheet of paper, and there's nowhere else for it to be. Its depth is
-// how many columns lie between it and the sheet's leading edge.
+// how many columns lie between it and the leading edge that the sheet was dealt with.
 pub type Place = wall(column: Size) | paper(sheet: Size, depth: Size)
 
 pub data Tile { color: Color, place: Place }
