@@ -32,6 +32,18 @@ fn middle_of(corners: Str) -> (F64, F64) {
   (points.sum(point => point[0]) / 4.0, points.sum(point => point[1]) / 4.0)
 }
 
+// How many columns the paper's outline reaches back from the leading edge, less its ragged tail.
+pub fn paper_width(tab: BrowserTab, rows: Int = 4) -> Int {
+  outline = tab.attribute(css(".sheet .paper:not(.back)"), "d") else panic("not a path")
+  [x, y] = outline.words().list()[5].split(',').list().map(number) else panic("not a point")
+  whole(((-x).atan2(-y) / tau - 0.008) * F64(12 * rows) + 0.5)
+}
+
+// The depths of the sheet's tiles, nearest first.
+pub fn depths(tab: BrowserTab, rows: Int = 4) -> List<Int> {
+  shapes_in(tab, ".sheet", rows: rows).map(tile => 12 * rows - 1 - tile.column).sorted()
+}
+
 pub fn number(text: Str) -> F64 { text.to_float() else panic("not a number") }
 
 pub fn whole(value: F64) -> Int { value.floor().to_int() else panic("not finite") }

@@ -6,22 +6,23 @@ import ./stones { Stone, Stones }
 const outer_edge = outer_radius + 24.0
 const inner_edge = inner_radius - 24.0
 
-pub view Sheet(ring: Ring, tiles: [Glued], width: Int, is_face_down: Bool = false) {
+pub view Sheet(ring: Ring, tiles: [Glued], width: Int, offcut: Int, is_face_down: Bool = false) {
   live outline = paper_outline(ring, width)
 
   <path class="paper" d={@outline}/>
   <path class="ruling" d={ruling(ring, width)}/>
-  <Stones stones={tiles.map(tile => stone_for(ring, tile))}/>
+  <Stones stones={tiles.map(tile => stone_for(ring, tile, offcut))}/>
   if is_face_down { <path class="paper back" d={@outline}/> }
   <line class="edge" y1={-outer_edge - 6.0} y2={-inner_edge + 6.0}/>
   <line class="edge shine" y1={-outer_edge - 6.0} y2={-inner_edge + 6.0}/>
 }
 
-fn stone_for(ring: Ring, tile: Glued) -> Stone {
+// The grain goes by the depth that a tile was dealt at, so it looks the same after a trim.
+fn stone_for(ring: Ring, tile: Glued, offcut: Int) -> Stone {
   Stone {
     color: tile.color,
     cell: ring.corners(tile.row, -1 - tile.depth),
-    grain: tile.row * ring.columns + tile.depth,
+    grain: tile.row * ring.columns + offcut + tile.depth,
   }
 }
 

@@ -60,6 +60,7 @@ view Marks() {
 view Carriage(sheet: Size) {
   live tiles = game.round.tiles_on(sheet)
   live width = game.round.width_of(sheet)
+  live offcut = game.round.offcut_of(sheet)
   live turns = game.motion.position / F64(game.border.ring.columns)
   live turned = game.motion.turned()
   live hinge = game.motion.hinge()
@@ -76,7 +77,7 @@ view Carriage(sheet: Size) {
       viewBox="-500 -500 1000 1000"
       style.rotate="y {@turned / 2.0}turn"
     >
-      <Sheet ring={game.border.ring} tiles={@tiles} width={@width} is_face_down={@turned > 0.5}/>
+      <Sheet ring={game.border.ring} tiles={@tiles} width={@width} offcut={@offcut} is_face_down={@turned > 0.5}/>
     </svg>
   </div>
 }
