@@ -43,7 +43,7 @@ fn play_out(dealt: Mosaic, pace: F64, take frames: Frames) -> Round {
   var round = Round(dealt), motion = Motion()
   while round.in_hand is some(sheet) {
     invariant round.dealt == dealt and round.mosaic.is_on_course()
-    invariant round.in_hand == round.mosaic.top_sheet()
+    invariant round.in_hand == round.mosaic.top_sheet() and round.trimmed is none
     invariant 0 <= round.flips <= (round.in_hand else dealt.homes.size)
     invariant motion.next_beat() is none and motion.is_in_range()
     invariant 0 <= motion.hinge() <= 10_000 * round.flips
@@ -57,11 +57,12 @@ fn play_out(dealt: Mosaic, pace: F64, take frames: Frames) -> Round {
   round
 }
 
-// Any joint comes around within a lap, and a press there flips the sheet in hand at that joint.
+// Any joint comes around within a lap, and a press there flips a whole sheet at that joint.
 fn flip_at(edit round: Round, edit motion: Motion, joint: Size, pace: F64, edit frames: Frames) {
   proved require motion.next_beat() is none and motion.is_in_range() and 1.0 <= pace <= 9.0
   proved require joint < round.mosaic.columns <= 10_000 and 0 <= motion.hinge() <= 100_000_000
   proved require round.in_hand is not none
+    and round.trimmed is none
     and round.flips <= 10_000
     and round.mosaic.rows.size <= 10_000
   claim terminates
@@ -71,6 +72,7 @@ fn flip_at(edit round: Round, edit motion: Motion, joint: Size, pace: F64, edit 
   }
 
   claim round.in_hand == round.mosaic.top_sheet()
+  claim round.in_hand == old round.in_hand or round.trimmed is none
   claim round.flips == old round.flips + 1 and round.dealt == old round.dealt
   claim motion.next_beat() is none and motion.is_in_range()
   claim 0 <= motion.hinge() - (old motion).hinge() < round.mosaic.columns

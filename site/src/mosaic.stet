@@ -85,6 +85,30 @@ pub fn Mosaic.flipped(self, sheet: Size, hinge: Size) -> Mosaic {
   Mosaic { ..copy self, rows: @rows.map(row => row.flipped(sheet, hinge)) }
 }
 
+pub proof fn first_with_tiles_is_on_top(mosaic: Mosaic, sheet: Size) {
+  require mosaic.has_laid_sheets_before(sheet) and mosaic.count_on(sheet) > 0
+  claim mosaic.top_sheet() == sheet
+
+  prove any row in mosaic.rows {
+    any tile in row.tiles { tile.sheet() == sheet }
+  }
+
+  prove mosaic.has_tiles_on(sheet) and sheet < mosaic.homes.size
+  prove mosaic.top_sheet() is some(top) and top <= sheet
+}
+
+// A flip that changes anything takes a tile off its sheet.
+pub proof fn changes_are_counted(mosaic: Mosaic, sheet: Size, hinge: Size) {
+  require hinge < mosaic.columns
+
+  spec after = mosaic.flipped(sheet, hinge)
+  claim after == mosaic or 0 <= after.count_on(sheet) < mosaic.count_on(sheet)
+
+  prove every index, row in mosaic.rows {
+    after.rows[index] == row or after.rows[index].count_on(sheet) < row.count_on(sheet)
+  }
+}
+
 pub spec fn Mosaic.has_design(self, design: Design) -> Bool {
   @columns == design.columns and @rows.size == design.rows.size and every index, row in @rows {
     every home, tile in row.tiles { tile.color == design.rows[index][home] }

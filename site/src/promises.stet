@@ -39,14 +39,11 @@ pub proof fn drawn_tiles_land_mirrored(
   columns = before.mosaic.columns
   offcut = before.offcut_of(sheet)
   prove tile.is_on(before.mosaic, sheet, offcut) and cell.shows(before.mosaic)
-  prove 0 <= tile.depth < columns
-  prove cell.column == landing(hinge.floor_mod(columns), tile.depth, columns)
-  prove is_flip(
-    before.mosaic.rows[cell.row],
-    after.mosaic.rows[cell.row],
-    sheet,
-    hinge.floor_mod(columns),
-  )
+  prove 0 <= tile.depth + offcut < columns
+  dealt_hinge = (hinge - offcut).floor_mod(columns)
+  offcut_cancels(hinge, offcut, tile.depth + offcut, columns)
+  prove cell.column == landing(dealt_hinge, tile.depth + offcut, columns)
+  prove is_flip(before.mosaic.rows[cell.row], after.mosaic.rows[cell.row], sheet, dealt_hinge)
   prove Cell { ..cell, laid: cell.laid else tile.color }.shows(after.mosaic)
   prove tile.is_on(after.mosaic, sheet, offcut) == (cell.laid is not none)
 }
@@ -62,23 +59,34 @@ pub proof fn other_cells_are_untouched(before: Round, sheet: Size, hinge: Int, c
   claim after.border().cells.has(cell)
 
   columns = before.mosaic.columns
+  offcut = before.offcut_of(sheet)
+  dealt_hinge = (hinge - offcut).floor_mod(columns)
   prove cell.shows(before.mosaic)
+  prove every depth in 0..columns {
+    landing(dealt_hinge, depth, columns) == (hinge + (depth - offcut)).floor_mod(columns)
+  } by {
+    offcut_cancels(hinge, offcut, depth, columns)
+  }
+
   prove every tile in before.mosaic.rows[cell.row].tiles {
     if tile.place is :paper(owner, depth) and owner == sheet {
-      glued = Glued { row: cell.row, depth, color: tile.color }
+      glued = Glued { row: cell.row, depth: depth - offcut, color: tile.color }
       before.tiles_on(sheet).has(glued)
         and not comes_down_on(glued, cell, hinge, columns)
-        and landing(hinge.floor_mod(columns), depth, columns) != cell.column
+        and landing(dealt_hinge, depth, columns) != cell.column
     }
   }
 
-  prove is_flip(
-    before.mosaic.rows[cell.row],
-    after.mosaic.rows[cell.row],
-    sheet,
-    hinge.floor_mod(columns),
-  )
+  prove is_flip(before.mosaic.rows[cell.row], after.mosaic.rows[cell.row], sheet, dealt_hinge)
   prove cell.shows(after.mosaic)
+}
+
+// A tile comes down on the same column, whether it's counted from the dealt edge or the trimmed
+// one.
+proof fn offcut_cancels(hinge: Int, offcut: Size, depth: Size, columns: Size) {
+  require depth < columns
+  claim landing((hinge - offcut).floor_mod(columns), depth, columns)
+    == (hinge + (depth - offcut)).floor_mod(columns)
 }
 
 // Whether the cell is as far in front of the hinge as the tile is behind it, on any lap.
@@ -106,12 +114,14 @@ pub proof fn laid_tiles_stay(before: Mosaic, sheet: Size, hinge: Size) {
 }
 
 // After a flip that sticks a tile, and any number that find no room, a peel leaves the wall and
-// every sheet just as they were, with the same sheet in hand. It returns whether it came to that.
+// every sheet just as they were, with the same sheet in hand, on the same paper. It returns whether
+// it came to that.
 pub fn flip_and_peel(edit round: Round, hinge: Int, misses: [Int]) -> Bool {
   require round.peels < 3 and round.in_hand is not none
   claim if result {
     round.mosaic == old round.mosaic
       and round.in_hand == old round.in_hand
+      and round.trimmed == old round.trimmed
       and round.peels == old round.peels + 1
       and round.flips >= old round.flips + 1
       and not round.has_wet_tiles()

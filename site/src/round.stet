@@ -1,7 +1,7 @@
 // One attempt at a wall: which sheet is in hand, and what its flips and peels have done.
 import ./border { Border, Cell, border_of, newly_filled }
 import ./colors { Color }
-import ./mosaic { Mosaic }
+import ./mosaic { Mosaic, changes_are_counted, first_with_tiles_is_on_top }
 import ./score { Peels, Score, most_peels }
 
 // A tile as it's drawn. Its depth is counted from the leading edge that its sheet has now.
@@ -35,6 +35,13 @@ pub type Round {
   claim @peels <= 3 and (@peels < 3 or @dry == @mosaic)
   // No sheet is put away while it has a tile.
   claim @mosaic.has_laid_sheets_before(@in_hand else @mosaic.homes.size)
+  // No tile is left hanging off the paper, in hand or after a peel.
+  claim if @in_hand is some(sheet) and @trimmed is some(paper) { paper.holds(@mosaic, sheet) }
+  claim if @mosaic != @dry and @dry.top_sheet() is some(sheet) and @dry_trimmed is some(paper) {
+    paper.holds(@dry, sheet)
+  }
+  // Only a lift or a peel changes the paper in hand.
+  claim every method except [lift, peel] { @trimmed == old @trimmed }
   // Nothing that's done to a round moves a tile that has set, or changes the design.
   claim every method { @dry.follows_from(old @dry) and @dealt == old @dealt }
   // Only a peel takes a tile out of the wall.
@@ -43,6 +50,7 @@ pub type Round {
 pub fn Round.new(dealt: Mosaic) -> Round {
   claim result.dealt == dealt and result.mosaic == dealt and result.in_hand == dealt.top_sheet()
   claim result.dry == dealt and result.flips == 0 and result.peels == 0 and result.last_move is none
+  claim result.trimmed is none
 
   Round { dealt, mosaic: dealt, dry: dealt, in_hand: dealt.top_sheet() }
 }
@@ -103,7 +111,7 @@ pub fn Round.offcut_of(self, sheet: Size) -> Size {
 
 // A sheet's width in columns, which stays the same as its tiles come off, until it's trimmed.
 pub fn Round.width_of(self, sheet: Size) -> Int {
-  claim every glued in @tiles_on(sheet) { glued.depth < result }
+  claim every glued in @tiles_on(sheet) { 0 <= glued.depth < result }
 
   if @in_hand == sheet and @trimmed is some(paper) { return paper.width }
   prove every glued in @tiles_on(sheet) {
@@ -131,13 +139,18 @@ pub fn Round.slap(edit self, hinge: Int) {
   claim @dry
     == if @mosaic == old @mosaic { old @dry } else if @peels < 3 { old @mosaic } else { @mosaic }
 
+  claim @dry_trimmed == if @mosaic == old @mosaic { old @dry_trimmed } else { @trimmed }
+
   sheet = @in_hand else return
   before = @mosaic
 
   // The mosaic counts depths from the edge that was dealt, which would land short of this hinge.
-  @mosaic = @mosaic.flipped(sheet, (hinge - @offcut_of(sheet)).floor_mod(@mosaic.columns))
+  dealt_hinge = (hinge - @offcut_of(sheet)).floor_mod(@mosaic.columns)
+  @mosaic = @mosaic.flipped(sheet, dealt_hinge)
+  proof changes_are_counted(before, sheet, dealt_hinge)
   @flips += 1
   if @mosaic != before {
+    proof first_with_tiles_is_on_top(before, sheet)
     @dry = if @peels < most_peels { before } else { @mosaic }
     @dry_trimmed = @trimmed
   }
@@ -151,14 +164,21 @@ pub fn Round.slap(edit self, hinge: Int) {
 pub fn Round.lift(edit self) {
   claim @in_hand == @mosaic.top_sheet()
   claim @mosaic == old @mosaic and @flips == old @flips and @last_move == old @last_move
-  claim @dry == old @dry
+  claim @dry == old @dry and @dry_trimmed == old @dry_trimmed
+  claim if @in_hand != old @in_hand {
+    @trimmed is none
+  } else if @in_hand is some(sheet) and @has_scraps() {
+    @trimmed is some(paper) and paper.fits(@mosaic, sheet)
+  } else {
+    @trimmed == old @trimmed
+  }
 
   next = @mosaic.top_sheet()
   if next != @in_hand {
     @in_hand = next
     @trimmed = none
   } else if next is some(sheet) and @has_scraps() {
-    @trimmed = paper_under(glued_to(@mosaic, sheet, 0))
+    @trimmed = paper_under(@mosaic, sheet)
   }
 }
 
@@ -167,12 +187,44 @@ pub fn Round.has_scraps(self) -> Bool {
   @last_move is some(:flipped(landing)) and landing.stuck.size > 0 and landing.returned > 0
 }
 
-// The columns from the first of these tiles to the last.
-fn paper_under(tiles: [Glued]) -> Paper {
-  require not tiles.is_empty()
+// The columns from a sheet's first tile to its last.
+fn paper_under(mosaic: Mosaic, sheet: Size) -> Paper {
+  proved require mosaic.count_on(sheet) > 0
+  claim result.fits(mosaic, sheet)
 
+  tiles = glued_to(mosaic, sheet, 0)
   depths = tiles.map(tile => tile.depth)
   (first, last) = (depths.min() else never, depths.max() else never)
+  prove every tile in tiles {
+    tile.is_on(mosaic, sheet, 0) and has_tile_at(mosaic, sheet, tile.depth)
+  }
+
+  prove has_tile_at(mosaic, sheet, first) and has_tile_at(mosaic, sheet, last)
+  prove every tile in tiles { first <= tile.depth <= last }
+  prove every index, row in mosaic.rows {
+    every tile in row.tiles {
+      if tile.place is :paper(owner, depth) and owner == sheet {
+        Glued { row: index, depth, color: tile.color }.is_on(mosaic, sheet, 0)
+      }
+    }
+  }
+
+  prove every index, row in mosaic.rows {
+    every tile in row.tiles {
+      if tile.place is :paper(owner, depth) and owner == sheet {
+        tiles.has(Glued { row: index, depth, color: tile.color })
+      }
+    }
+  }
+
+  prove every index, row in mosaic.rows {
+    every tile in row.tiles {
+      if tile.place is :paper(owner, depth) and owner == sheet {
+        tiles.has(Glued { row: index, depth, color: tile.color }) and first <= depth <= last
+      }
+    }
+  }
+
   Paper { offcut: first, width: last - first + 1 }
 }
 
@@ -184,6 +236,7 @@ pub fn Round.peel(edit self) {
   } else {
     @peels == old @peels + 1
       and @in_hand == @mosaic.top_sheet()
+      and @trimmed == old @dry_trimmed
       and @last_move is some(:peeled(tiles))
       and tiles == @mosaic.loose_count() - (old @mosaic).loose_count()
   }
@@ -238,6 +291,32 @@ pub spec fn Glued.is_on(self, mosaic: Mosaic, sheet: Size, offcut: Size) -> Bool
       and tile.place is :paper(owner, depth)
       and owner == sheet
       and depth == @depth + offcut
+  }
+}
+
+// Whether each of the sheet's tiles has this paper under it.
+pub spec fn Paper.holds(self, mosaic: Mosaic, sheet: Size) -> Bool {
+  every row in mosaic.rows {
+    every tile in row.tiles {
+      if tile.place is :paper(owner, depth) and owner == sheet {
+        @offcut <= depth < @offcut + @width
+      }
+    }
+  }
+}
+
+// Whether it also has no blank column at either end.
+pub spec fn Paper.fits(self, mosaic: Mosaic, sheet: Size) -> Bool {
+  @holds(mosaic, sheet)
+    and has_tile_at(mosaic, sheet, @offcut)
+    and has_tile_at(mosaic, sheet, @offcut + @width - 1)
+}
+
+pub spec fn has_tile_at(mosaic: Mosaic, sheet: Size, wanted: Int) -> Bool {
+  any row in mosaic.rows {
+    any tile in row.tiles {
+      tile.place is :paper(owner, depth) and owner == sheet and depth == wanted
+    }
   }
 }
 

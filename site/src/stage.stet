@@ -77,7 +77,13 @@ view Carriage(sheet: Size) {
       viewBox="-500 -500 1000 1000"
       style.rotate="y {@turned / 2.0}turn"
     >
-      <Sheet ring={game.border.ring} tiles={@tiles} width={@width} offcut={@offcut} is_face_down={@turned > 0.5}/>
+      <Sheet
+        ring={game.border.ring}
+        tiles={@tiles}
+        width={@width}
+        offcut={@offcut}
+        is_face_down={@turned > 0.5}
+      />
     </svg>
   </div>
 }
