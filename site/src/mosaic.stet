@@ -89,12 +89,7 @@ pub proof fn first_with_tiles_is_on_top(mosaic: Mosaic, sheet: Size) {
   require mosaic.has_laid_sheets_before(sheet) and mosaic.count_on(sheet) > 0
   claim mosaic.top_sheet() == sheet
 
-  prove any row in mosaic.rows {
-    any tile in row.tiles { tile.sheet() == sheet }
-  }
-
   prove mosaic.has_tiles_on(sheet) and sheet < mosaic.homes.size
-  prove mosaic.top_sheet() is some(top) and top <= sheet
 }
 
 // A flip that changes anything takes a tile off its sheet.

@@ -195,32 +195,12 @@ fn paper_under(mosaic: Mosaic, sheet: Size) -> Paper {
   tiles = glued_to(mosaic, sheet, 0)
   depths = tiles.map(tile => tile.depth)
   (first, last) = (depths.min() else never, depths.max() else never)
-  prove every tile in tiles {
-    tile.is_on(mosaic, sheet, 0) and has_tile_at(mosaic, sheet, tile.depth)
-  }
 
-  prove has_tile_at(mosaic, sheet, first) and has_tile_at(mosaic, sheet, last)
-  prove every tile in tiles { first <= tile.depth <= last }
-  prove every index, row in mosaic.rows {
-    every tile in row.tiles {
-      if tile.place is :paper(owner, depth) and owner == sheet {
-        Glued { row: index, depth, color: tile.color }.is_on(mosaic, sheet, 0)
-      }
-    }
-  }
-
+  // Each of the sheet's tiles is in that list, and so lies between those two.
   prove every index, row in mosaic.rows {
     every tile in row.tiles {
       if tile.place is :paper(owner, depth) and owner == sheet {
         tiles.has(Glued { row: index, depth, color: tile.color })
-      }
-    }
-  }
-
-  prove every index, row in mosaic.rows {
-    every tile in row.tiles {
-      if tile.place is :paper(owner, depth) and owner == sheet {
-        tiles.has(Glued { row: index, depth, color: tile.color }) and first <= depth <= last
       }
     }
   }

@@ -40,11 +40,8 @@ pub fn flip(edit round: Round, sheet: Size, hinge: Int) {
   )
   round.slap(hinge)
   spec left = round.mosaic.count_on(sheet)
-  prove round.has_scraps() == (0 < left < before.count_on(sheet))
-  prove left < before.count_on(sheet) or round.mosaic == before
   proof if left > 0 { first_with_tiles_is_on_top(round.mosaic, sheet) }
   round.lift()
-  prove left == 0 or round.in_hand == sheet
   proof if round.has_scraps() and round.trimmed is some(paper) {
     ends_are_drawn(round, sheet, paper)
   }
@@ -79,8 +76,7 @@ proof fn stays_within(round: Round, sheet: Size, paper: Paper) {
   claim offcut <= paper.offcut and paper.offcut + paper.width <= offcut + round.width_of(sheet)
 
   tile_is_drawn(round, sheet, paper.offcut)
-  tile_is_drawn(round, sheet, paper.offcut + paper.width - 1)
-  prove every tile in round.tiles_on(sheet) { 0 <= tile.depth < round.width_of(sheet) }
+  tile_is_drawn(round, sheet, paper.offcut + paper.width - 1)  // The last column has one too.
 }
 
 // A paper that fits is drawn with a tile in its first column, and one in its last.
@@ -90,7 +86,7 @@ proof fn ends_are_drawn(round: Round, sheet: Size, paper: Paper) {
   claim round.tiles_on(sheet).any(tile => tile.depth == round.width_of(sheet) - 1)
 
   tile_is_drawn(round, sheet, paper.offcut)
-  tile_is_drawn(round, sheet, paper.offcut + paper.width - 1)
+  tile_is_drawn(round, sheet, paper.offcut + paper.width - 1)  // The last column has one too.
 }
 
 proof fn tile_is_drawn(round: Round, sheet: Size, wanted: Int) {
