@@ -8,7 +8,7 @@ import ./sound { Speaker }
 
 with test_tabs, Speaker = Earplugs {}
 
-data Scrap { hinge: Int, is_wrong: Bool }
+data Scrap { row: Int, gap: Int, is_wrong: Bool }
 
 // Lays three sheets rightly and the fourth late, which leaves a tile and a gap in each row.
 fn leave_scraps(tab: BrowserTab) -> List<Scrap> {
@@ -18,18 +18,27 @@ fn leave_scraps(tab: BrowserTab) -> List<Scrap> {
   _ = flip_late(tab)
   gaps = shapes_in(tab, ".wall .sketch")
   shapes_in(tab, ".sheet").map(tile => Scrap {
-    hinge: gaps[tile.row].column + 1 + tile.column,
+    row: tile.row,
+    gap: gaps[tile.row].column,
     is_wrong: tile.letter != gaps[tile.row].letter,
   })
+}
+
+// Each flip trims the sheet again, so a scrap has to be aimed from where it's drawn now.
+fn aim(tab: BrowserTab, scrap: Scrap) -> Int {
+  tile = shapes_in(tab, ".sheet").first_where(it => it.row == scrap.row) else panic("it has stuck")
+  scrap.gap + 1 + tile.column
 }
 
 // Returns the last flip's hinge, about a fifth of a second after that flip has ended.
 fn lay_scraps(tab: BrowserTab, ends_wrong: Bool = true) -> Int {
   scraps = leave_scraps(tab).sorted_by(scrap => scrap.is_wrong == ends_wrong)
   expect scraps.size == 4 and scraps[3].is_wrong == ends_wrong
-  for scrap in scraps { flip_at(tab, scrap.hinge) }
+  for scrap in scraps[..3] { flip_at(tab, aim(tab, scrap)) }
 
-  scraps[3].hinge
+  last = aim(tab, scraps[3])
+  flip_at(tab, last)
+  last
 }
 
 test "a border that ends on a wrong tile waits, can be peeled, and is saved once it has set" {
@@ -91,9 +100,9 @@ test "a peel in the first second resumes play at once, and without a hurry" {
   set_time_limit(120s)
   tab = open_tab("/")
   scraps = leave_scraps(tab).sorted_by(scrap => scrap.is_wrong)
-  for scrap in scraps[..3] { flip_at(tab, scrap.hinge) }
+  for scrap in scraps[..3] { flip_at(tab, aim(tab, scrap)) }
 
-  slide_to(tab, scraps[3].hinge)
+  slide_to(tab, aim(tab, scraps[3]))
   tab.press("space")
   tab.key_down("right")
   wait(1s)
