@@ -35,3 +35,42 @@ README.md names the first three, so they may be deliberate.
 - **A killed browser loses a border that it has already hung.** I finished four walls and killed Chromium a second or two later. The fourth was gone, and the others stayed.
 - **A border that waits to set isn't saved,** though every gap is filled. Like any unfinished one, it's lost if a phone closes the tab without asking. I didn't try that on a phone.
 - **A save that's cut short empties the whole gallery, with no notice.** With its last 30 characters gone, the sound border before the cut was dropped too. The old text is kept under `portfolio.unread`, but the page never offers it back. I had to cut it by hand.
+
+## 2027-01-08, a second look
+
+This one looks where the review above didn't, and the code is the same. I found three bugs, and none of them loses a saved border. I didn't try the two above again.
+
+### What I tried
+
+All of it was on the built page in headless Chromium. No real phone, other browser or screen reader was tried.
+
+- Whether a wall's advice is true, by finding every exact fit for the first sheet in the picture: 2,000 cuts of Ostia, 1,000 of Knossos, and 300 to 500 each of Athens, Ravenna and Antioch.
+- Opening the page at each of the layout test's 64 sizes, and whole games at a dozen small ones, with a double tap on "On to Knossos" at eight of them.
+- Where the focus goes after a pause, a peel, a dialog and a click on a disabled button, and then pressing a key twice.
+- A page that's restored by Back or thawed after another has saved, and a worse replay followed by a reload. Each kept the best borders.
+- A finger that's down while the browser asks about leaving or the phone is turned, a pen, forced colors, and two minutes of hurrying at Antioch followed by a perfect finish.
+
+### Bugs
+
+**1. Doing just what the first wall says can lay 22 wrong tiles out of 27.**
+
+- Input: Ostia says "flip when the pink outline fits a gap exactly". Choose Ostia until the gap just past the top has the same shape as the next one clockwise. Start, and flip when the outline first fits. In my game that was at joint 3, and the sheet's right joint was 15.
+- Right answer: No tile is wrong. That sentence is all that a new player is told. It doesn't mention colors, and the outline has none.
+- What it did: "27 tiles stuck, 22 wrong." Only a peel undoes that, and it costs "Sure hand". In 90 of 2,000 cuts the first sheet fitted a wrong gap exactly. In 47 that gap came first, with 20 to 23 wrong colors. I didn't count the later sheets. Knossos says to find the gap that's the sheet's mirror image, and its first sheet had a second, wrong one in 14 of 1,000 cuts.
+
+**2. On a small phone that's held sideways, the page opens with the wall off the screen.**
+
+- Input: Open the page in a window that's already 568 by 320, and tap Start. Resizing a page that's open doesn't show it.
+- Right answer: The whole wall shows. README.md says that it fits on a phone and shows at 64 window sizes, and a layout test expects it at this very size.
+- What it did: It opened 389 pixels down, showing the buttons and none of the wall, and after Start the sheet slid on unseen. I scrolled up and played by tapping the wall. The page then jumped down again when the border began to wait, just when the player has to look at the wrong tiles, and likewise on Esc. The verdict left 29 of the finished wall's 260 pixels in view. When opened at the 64 sizes, 12 showed a sixth of the wall or less: all those up to 600 wide and up to 400 high. It was fine at 640 by 360.
+
+**3. With forced colors, the current wall's name vanishes from the gallery.**
+
+- Input: Open the page with `forced-colors: active`, as in a high-contrast theme.
+- Right answer: "Ostia" can be read, like the other seven names.
+- What it did: It's white on white in the light theme, and black on nearly black in the dark one. The heading still names the wall, so nothing is lost.
+
+### For the owner to decide
+
+- **Enter twice on Peel peels and then flips.** The first press moves the focus to Flip. With the presses 150 ms apart, my last peel took off 23 tiles, and the second press laid 19 for good, 12 of them wrong. A double click on Peel and a double Backspace do no harm, and README.md guards Start and Resume against one press too many.
+- **At 375 by 553, choosing the next wall puts the buttons below the screen.** Only their top 10 pixels show, though the wall and the buttons showed together when the page opened. README.md promises that only at 320 by 568.
