@@ -5,7 +5,7 @@ import ./designs
 import ./eyes { grid, ostia_design, shapes_in, whole }
 import ./levels { Level }
 import ./player {
-  Earplugs, finish_perfectly, flip_at, flip_late, play_blindly, play_perfectly, position,
+  Earplugs, finish_perfectly, flip_at, play_blindly, play_perfectly, play_with_a_peel, position,
   right_hinge, start, tally,
 }
 import ./sound { Speaker }
@@ -31,13 +31,6 @@ test "a finished border hangs in the gallery with its mistakes, until a better o
   expect grid(shapes_in(tab, ".choice-ostia .laid")) == ostia_design()
   expect tab.count(css(".choice-ostia .earned")) == 3 and tab.count(css(".gallery .earned")) == 3
   expect tab.attribute(css(".choice-ostia"), "data-tip") == "Best: 100% in 4 flips"
-}
-
-fn play_with_a_peel(tab: BrowserTab) {
-  start(tab)
-  _ = flip_late(tab)
-  tab.press("backspace")
-  finish_perfectly(tab)
 }
 
 test "a perfect border with no peel outranks one with a peel and fewer flips" {

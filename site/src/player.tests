@@ -81,6 +81,13 @@ pub fn play_perfectly(tab: BrowserTab, rows: Int = 4) {
   finish_perfectly(tab, rows: rows)
 }
 
+pub fn play_with_a_peel(tab: BrowserTab) {
+  start(tab)
+  _ = flip_late(tab)
+  tab.press("backspace")
+  finish_perfectly(tab)
+}
+
 pub fn finish_perfectly(tab: BrowserTab, rows: Int = 4) {
   while tab.is_visible(role(:button, "Flip")) {
     flip_at(tab, right_hinge(tab, rows: rows), rows: rows)
