@@ -1,7 +1,10 @@
 // Saving while storage is full, and while other tabs save too.
-import test_tabs { BrowserTab, css, open_tab, wait }
+import random
+import test_tabs { BrowserTab, css, open_tab }
+import ./designs
 import ./levels { Level }
 import ./player { Earplugs, play_perfectly, play_with_a_peel }
+import ./score { Score }
 import ./sound { Speaker }
 
 with test_tabs, Speaker = Earplugs {}
@@ -53,4 +56,96 @@ test "a wall keeps the better border, whether that's the unsaved one or another 
   expect stars(first) == [3, 3, 0]
   expect first.name_of(css(".choice-ostia")) == "Ostia (Sure hand)"
   expect first.attribute(css(".choice-ostia"), "data-tip") == "Best: 100% in 4 flips"
+}
+
+// For each of the first four walls, the flips that its best border took. All of them are perfect.
+type Bests = List<Int?>
+
+const no_borders: Bests = [none, none, none, none]
+
+fn with_border(take bests: Bests, wall: Int, flips: Int?) -> Bests {
+  if flips is some(count) { bests[wall] = min(count, bests[wall] else count) }
+  bests
+}
+
+fn saved_text(bests: Bests) -> Text {
+  json.encode(Portfolio {
+    works: Level.all[..4].filter_map(level => Work {
+      level,
+      score: Score { tiles: 100, wrong: 0, flips: try bests[Int(level)] },
+      tiles: designs.design(level).rows.flat_map(row => row),
+    }),
+  })
+}
+
+fn in_storage(tab: BrowserTab) -> Bests {
+  saved = json.decode<Portfolio>(tab.stored(:local, "portfolio") else return no_borders)
+  Level.all[..4].map(level => saved.best(level)?.score.flips)
+}
+
+// Each game takes seconds, so this draws a few long sessions and not many short ones.
+test "whatever storage and other tabs have done, a finish saves every best border or says so" {
+  set_time_limit(240s)
+  var rng = random.new(each(0..4))
+  var stored = no_borders, played = no_borders
+  tab = open_tab("/")
+  for game in 0..6 {
+    // Other tabs save better borders and worse ones, or wipe the gallery. A frozen tab misses that.
+    tab.set_storage_full(false)
+    for _ in 0..rng.below(3) {
+      other = with_border(stored, rng.below(4), rng.between(3, 8))
+      stored = if rng.chance(0.2) { no_borders } else { other }
+      tab.store(:local, "portfolio", saved_text(stored), is_heard: rng.chance(0.7))
+    }
+
+    if tab.is_visible(notice) and rng.chance(0.7) { tab.click("Dismiss") }
+    is_full = game < 5 and rng.chance(0.5)
+    tab.set_storage_full(is_full)
+    level = Level.all[rng.below(3)]
+    finish(tab, level)
+
+    played = with_border(played, Int(level), level.sheets)
+    var bests = copy stored
+    for wall, flips in played { bests = with_border(bests, wall, flips) }
+    if not is_full { stored = bests }
+    expect in_storage(tab) == stored
+    if stored != bests { expect tab.is_visible(notice) }
+    if not is_full { expect not tab.is_visible(notice) }
+    for wall, best in bests {
+      tip = best.map(flips => "Best: 100% in {flips} flips") else "Not finished yet"
+      expect tab.attribute(css(".choice-{Level.all[wall].name}"), "data-tip") == tip
+    }
+  }
+
+  tab.reload()
+  expect tab.browser_messages() == []
+}
+
+type Step = mute | guide | fill | make_room | dismiss | other_tab(Settings)
+type Steps = List<Step> where it.size <= 8
+
+test "a setting is saved whenever there's room, and otherwise the player is told" (steps: Steps) {
+  tab = open_tab("/")
+  tab.store(:local, "settings", json.encode(Settings {}))
+  var is_full = false
+  for step in [Step.fill, :mute] + steps {
+    match step {
+      :fill | :make_room => is_full = step == :fill
+      :dismiss => if tab.is_visible(notice) { tab.click("Dismiss") }
+      :other_tab(chosen) => if not is_full { tab.store(:local, "settings", json.encode(chosen)) }
+      :mute | :guide => {
+        tab.set_storage_full(is_full)
+        tab.click(if step == :mute { "Mute" } else { "Slow and guided" })
+        shown = Settings {
+          is_guided: tab.attribute("Slow and guided", "aria-pressed") == "true",
+          is_muted: tab.attribute("Mute", "aria-pressed") == "true",
+        }
+
+        is_saved = tab.stored(:local, "settings") == json.encode(shown)
+        expect is_saved or (is_full and tab.is_visible(notice))
+        expect is_full or not tab.is_visible(notice)
+        tab.set_storage_full(false)
+      }
+    }
+  }
 }
