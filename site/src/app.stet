@@ -7,6 +7,7 @@ import ./game
 import ./header { Header }
 import ./mosaic { Mosaic }
 import ./motion { Motion }
+import ./notice { SaveNotice }
 import ./portfolio { Work }
 import ./round { Round }
 import ./saved
@@ -55,6 +56,7 @@ view Page() {
       if game.phase == :finished { <Verdict score={game.round.score()}/> } else { <Controls/> }
       <Gallery/>
     </div>
+    <SaveNotice/>
     <dialog.ConfirmDialog/>
     <tooltips.Tooltips/>
   </main>

@@ -63,6 +63,27 @@ pub fn Portfolio.offer(edit self, work: Work) {
   }
 }
 
+// No border of either gallery is given up, except for one of the same wall that's at least as good.
+pub fn Portfolio.offer_all(edit self, other: Portfolio) {
+  claim every kept in old @works { @has_as_good_as(kept) }
+  claim every work in other.works { not work.fits() or @has_as_good_as(work) }
+
+  for at, work in other.works {
+    invariant every kept in old @works { @has_as_good_as(kept) }
+    invariant every past in other.works[..at] { not past.fits() or @has_as_good_as(past) }
+
+    if work.fits() { @offer(work) }
+  }
+}
+
+spec fn Portfolio.has_as_good_as(self, work: Work) -> Bool {
+  any kept in @works {
+    kept.level == work.level
+      and (kept.fits() or not work.fits())
+      and not work.score.beats(kept.score)
+  }
+}
+
 spec fn Portfolio.has_credit_for(self, work: Work) -> Bool {
   @best(work.level) is some(shown)
     and shown.score.stars() >= work.score.stars()

@@ -124,7 +124,8 @@ test "whatever storage and other tabs have done, a finish saves every best borde
 type Step = mute | guide | fill | make_room | dismiss | other_tab(Settings)
 type Steps = List<Step> where it.size <= 8
 
-test "a setting is saved whenever there's room, and otherwise the player is told" (steps: Steps) {
+// Starts with a save that fails.
+fn expect_settings_saved_or_told(steps: [Step]) {
   tab = open_tab("/")
   tab.store(:local, "settings", json.encode(Settings {}))
   var is_full = false
@@ -148,4 +149,13 @@ test "a setting is saved whenever there's room, and otherwise the player is told
       }
     }
   }
+}
+
+test "a setting is saved whenever there's room, and otherwise the player is told" (steps: Steps) {
+  expect_settings_saved_or_told(steps)
+}
+
+test "a second failure of a setting is told, and another tab's save doesn't block the next" {
+  expect_settings_saved_or_told([:dismiss, :guide])
+  expect_settings_saved_or_told([:make_room, :other_tab(Settings { is_muted: true }), :guide])
 }
