@@ -2,7 +2,7 @@
 // speaker too.
 import test_tabs { BoundingBox, BrowserTab, css, open_blank_tab, open_tab, wait }
 import ./levels { Level }
-import ./player { peel_button }
+import ./player { lay_scraps, peel_button }
 
 with test_tabs
 
@@ -69,6 +69,52 @@ test "the wall and all four buttons show on the smallest phone, and stay put as 
     wait(2s)
     expect targets.map(target => tab.bounding_box(target)) == buttons
   }
+}
+
+fn open_at(width: Int, height: Int, has_touch: Bool = true) -> BrowserTab {
+  tab = open_blank_tab()
+  if has_touch { tab.add_touch_screen() }
+  tab.resize(width, height)
+  tab.visit("/")
+  tab.set_frame_rate(10)
+  tab
+}
+
+fn expect_wall_shows(tab: BrowserTab, width: Int, height: Int) {
+  expect is_within(tab.bounding_box(css(".wall")), width, height)
+  expect tab.bounding_box(css(".wall .frame")).width >= 240.0
+}
+
+fn expect_all_shows(tab: BrowserTab, width: Int, height: Int) {
+  expect_wall_shows(tab, width, height)
+  buttons = tab.bounding_boxes(css(".controls button"))
+  main = tab.bounding_box(css("#main-button"))
+  expect buttons.size == 4 and buttons.count(box => box.width < main.width) == 3
+  for box in buttons {
+    expect is_within(box, width, height) and min(box.width, box.height) >= 44.0
+  }
+}
+
+test "a page that's opened on a small phone shows the wall and the buttons all through a game" {
+  set_time_limit(240s)
+  (width, height) = each((568, 320), (600, 400), (667, 331), (375, 553), (360, 560), (320, 550))
+  tab = open_at(width, height)
+  expect_all_shows(tab, width, height)
+  for key in ["space", "escape"] {
+    tab.press(key)
+    expect_all_shows(tab, width, height)
+  }
+
+  tab.tap("Start over")
+  _ = lay_scraps(tab)
+  wait(1s)
+  expect tab.is_visible("Let it set")
+  expect_all_shows(tab, width, height)
+  tab.press("space")
+  wait(1s)
+  expect_wall_shows(tab, width, height)
+  tab.tap("On to Knossos")
+  expect_all_shows(tab, width, height)
 }
 
 test "the whole wall shows on a small phone that's held sideways" {

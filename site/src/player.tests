@@ -122,6 +122,39 @@ pub fn finish_blindly(tab: BrowserTab) -> Int {
   panic("the border was never finished")
 }
 
+pub data Scrap { row: Int, gap: Int, is_wrong: Bool }
+
+// Lays three sheets rightly and the fourth late, which leaves a tile and a gap in each row.
+pub fn leave_scraps(tab: BrowserTab) -> List<Scrap> {
+  start(tab)
+  for _ in 0..3 { flip_at(tab, right_hinge(tab)) }
+
+  _ = flip_late(tab)
+  gaps = shapes_in(tab, ".wall .sketch")
+  shapes_in(tab, ".sheet").map(tile => Scrap {
+    row: tile.row,
+    gap: gaps[tile.row].column,
+    is_wrong: tile.letter != gaps[tile.row].letter,
+  })
+}
+
+// Each flip trims the sheet again, so a scrap has to be aimed from where it's drawn now.
+pub fn aim(tab: BrowserTab, scrap: Scrap) -> Int {
+  tile = shapes_in(tab, ".sheet").first_where(it => it.row == scrap.row) else panic("it has stuck")
+  scrap.gap + 1 + tile.column
+}
+
+// Returns the last flip's hinge, about a fifth of a second after that flip has ended.
+pub fn lay_scraps(tab: BrowserTab, ends_wrong: Bool = true) -> Int {
+  scraps = leave_scraps(tab).sorted_by(scrap => scrap.is_wrong == ends_wrong)
+  expect scraps.size == 4 and scraps[3].is_wrong == ends_wrong
+  for scrap in scraps[..3] { flip_at(tab, aim(tab, scrap)) }
+
+  last = aim(tab, scraps[3])
+  flip_at(tab, last)
+  last
+}
+
 // A new wall can't be started in the first second.
 fn read_the_verdict() { wait(1s) }
 

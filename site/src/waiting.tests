@@ -2,44 +2,11 @@
 import test_tabs { BrowserTab, css, open_blank_tab, open_tab, role, wait }
 import ./eyes { shapes_in }
 import ./player {
-  Earplugs, flip_at, flip_late, peel_button, peels_left, right_hinge, slide_to, speed, start, tally,
+  Earplugs, aim, flip_at, lay_scraps, leave_scraps, peel_button, peels_left, slide_to, speed, tally,
 }
 import ./sound { Speaker }
 
 with test_tabs, Speaker = Earplugs {}
-
-data Scrap { row: Int, gap: Int, is_wrong: Bool }
-
-// Lays three sheets rightly and the fourth late, which leaves a tile and a gap in each row.
-fn leave_scraps(tab: BrowserTab) -> List<Scrap> {
-  start(tab)
-  for _ in 0..3 { flip_at(tab, right_hinge(tab)) }
-
-  _ = flip_late(tab)
-  gaps = shapes_in(tab, ".wall .sketch")
-  shapes_in(tab, ".sheet").map(tile => Scrap {
-    row: tile.row,
-    gap: gaps[tile.row].column,
-    is_wrong: tile.letter != gaps[tile.row].letter,
-  })
-}
-
-// Each flip trims the sheet again, so a scrap has to be aimed from where it's drawn now.
-fn aim(tab: BrowserTab, scrap: Scrap) -> Int {
-  tile = shapes_in(tab, ".sheet").first_where(it => it.row == scrap.row) else panic("it has stuck")
-  scrap.gap + 1 + tile.column
-}
-
-// Returns the last flip's hinge, about a fifth of a second after that flip has ended.
-fn lay_scraps(tab: BrowserTab, ends_wrong: Bool = true) -> Int {
-  scraps = leave_scraps(tab).sorted_by(scrap => scrap.is_wrong == ends_wrong)
-  expect scraps.size == 4 and scraps[3].is_wrong == ends_wrong
-  for scrap in scraps[..3] { flip_at(tab, aim(tab, scrap)) }
-
-  last = aim(tab, scraps[3])
-  flip_at(tab, last)
-  last
-}
 
 test "a border that ends on a wrong tile waits, can be peeled, and is saved once it has set" {
   set_time_limit(120s)
