@@ -1,5 +1,6 @@
 // These need a real browser, since they measure where things are on the screen. They use the real
 // speaker too.
+import random
 import test_tabs { BoundingBox, BrowserTab, css, open_blank_tab, open_tab, wait }
 import ./levels { Level }
 import ./player { lay_scraps, peel_button }
@@ -115,6 +116,79 @@ test "a page that's opened on a small phone shows the wall and the buttons all t
   expect_wall_shows(tab, width, height)
   tab.tap("On to Knossos")
   expect_all_shows(tab, width, height)
+}
+
+// The smallest and the largest windows that have to show everything, and others that are drawn.
+// Most of those are small, since that's where room runs out.
+fn roomy_windows(seed: Int) -> List<(Int, Int)> {
+  var rng = random.new(seed)
+  var windows: List<(Int, Int)> = [(320, 550), (559, 550), (560, 320), (320, 1400), (1400, 320)]
+  while windows.size < 60 {
+    longest = if rng.chance(0.8) { 800 } else { 1500 }
+    (width, height) = (rng.between(320, longest), rng.between(320, longest))
+    if width >= 560 or height >= 550 { windows.push((width, height)) }
+  }
+
+  windows
+}
+
+test "any window with room shows the wall and the buttons as it opens, and on each wall" {
+  set_time_limit(240s)
+  seed = each(0..2)
+  tab = open_at(1280, 800, has_touch: seed == 0)
+  for i, (width, height) in roomy_windows(seed) {
+    tab.resize(width, height)
+    tab.visit("/")
+    expect_all_shows(tab, width, height)
+    tab.click(Level.all[i % 8].title)
+    expect_all_shows(tab, width, height)
+    for key in ["space", "escape"] {
+      tab.press(key)
+      expect_all_shows(tab, width, height)
+    }
+  }
+}
+
+test "any window with room shows a waiting border with its buttons, and then the finished one" {
+  set_time_limit(240s)
+  tab = open_at(1280, 800, has_touch: false)
+  _ = lay_scraps(tab)
+  wait(1s)
+  for (width, height) in roomy_windows(2) {
+    tab.resize(width, height)
+    expect_all_shows(tab, width, height)
+  }
+
+  tab.press("space")
+  expect tab.is_visible("Play again")
+  for (width, height) in roomy_windows(3) {
+    tab.resize(width, height)
+    expect_wall_shows(tab, width, height)
+  }
+}
+
+test "in a window that's too small for the buttons, nothing in a game scrolls the wall away" {
+  set_time_limit(240s)
+  (width, height) = each((400, 300), (280, 380), (700, 200))
+  tab = open_at(width, height)
+  wall = tab.bounding_box(css(".wall"))
+  expect is_within(wall, width, height)
+
+  // This plays by the keys, since a test scrolls to whatever it taps.
+  for key in ["space", "escape", "space"] {
+    tab.press(key)
+    expect tab.bounding_box(css(".wall")) == wall
+  }
+
+  tab.set_frame_rate(20)
+  _ = lay_scraps(tab)
+  expect tab.is_visible("Let it set") and tab.bounding_box(css(".wall")) == wall
+  wait(1s)
+  tab.press("space")
+  expect tab.is_visible("Play again") and tab.bounding_box(css(".wall")) == wall
+  wait(1s)
+  tab.tap("On to Knossos")
+  expect tab.is_focused("Start") and tab.bounding_box(css(".wall")) == wall
 }
 
 test "the whole wall shows on a small phone that's held sideways" {

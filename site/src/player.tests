@@ -126,7 +126,7 @@ pub data Scrap { row: Int, gap: Int, is_wrong: Bool }
 
 // Lays three sheets rightly and the fourth late, which leaves a tile and a gap in each row.
 pub fn leave_scraps(tab: BrowserTab) -> List<Scrap> {
-  start(tab)
+  if tab.is_visible("Start") { start(tab) }
   for _ in 0..3 { flip_at(tab, right_hinge(tab)) }
 
   _ = flip_late(tab)
