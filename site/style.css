@@ -15,14 +15,17 @@ body {
   background: radial-gradient(circle at 35% 40%, light-dark(#f6ecd9, #3a2d25), light-dark(#e4d1b0, #1c1613));
 }
 
-/* The corners of the sheet's picture stick out as it turns, and mustn't make the page scroll. */
+/* The corners of the sheet's picture stick out as it turns, and mustn't make the page scroll. The
+   wall's frame is 240 pixels across when its picture is 15.5rem, so the panel gives way first. */
 main {
+  --least-wall: 15.5rem;
+  --around-wall: 22.5rem; /* The height of the header and the controls, and a line to spare. */
   display: grid;
   grid-template:
     "stage ." 1fr
     "stage header" auto
     "stage panel" auto
-    "stage ." 1fr / minmax(0, calc(100dvh - 2rem)) 23rem;
+    "stage ." 1fr / minmax(min(var(--least-wall), 100dvh - 2rem), calc(100dvh - 2rem)) minmax(17rem, 23rem);
   gap: 0 clamp(1.5rem, 4vw, 4rem);
   justify-content: center;
   min-height: 100dvh;
@@ -41,26 +44,35 @@ header button[aria-pressed="true"] { color: var(--primary-text); background: lig
 hgroup p { margin: 0; color: var(--faded) }
 
 /* In a short window the panel scrolls, and the wall stays in view. */
-@media (orientation: landscape) and (max-height: 680px) and (min-width: 601px) {
+@media (orientation: landscape) and (max-height: 680px) and (min-width: 560px) {
   main > div.stage { position: sticky; top: 1rem; align-self: start }
   .panel h2 { font-size: 1.5rem }
 }
 
-@media (orientation: portrait), (max-width: 600px) {
+/* In a small window, everything but the wall is packed closer. controls.css has the same query. */
+@media (max-width: 720px) and (max-height: 720px), (max-height: 400px) {
+  main { --around-wall: 16.5rem; column-gap: 0.5rem; padding-inline: 0.5rem }
+  .panel { gap: 0.375rem }
+  .panel hgroup { display: flex; align-items: baseline; justify-content: space-between; gap: 0.75rem }
+  .panel h2 { font-size: 1.5rem }
+}
+
+/* Above the panel, the wall leaves room for the buttons, if it can still be its least size. */
+@media (orientation: portrait), (width < 560px) {
   main {
     grid-template: "header" auto "stage" auto "panel" 1fr / minmax(0, max(22rem, 58dvh));
     gap: 0.25rem;
     padding: 0.5rem 0.5rem 2rem;
   }
 
-  .stage { width: min(100%, 100dvh - 3.75rem); justify-self: center }
+  .stage {
+    width: min(100%, 100dvh - 3.75rem, max(var(--least-wall), 100dvh - var(--around-wall)));
+    justify-self: center;
+  }
+
   main > header, .panel { padding-inline: 0.5rem }
   .panel hgroup { display: flex; align-items: baseline; justify-content: space-between; gap: 0.75rem }
   .panel h2 { font-size: 1.5rem }
-}
-
-@media (orientation: portrait) and (max-height: 700px) {
-  .panel { gap: 0.375rem }
 }
 
 @media (prefers-reduced-motion: reduce) {

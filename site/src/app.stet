@@ -44,6 +44,15 @@ claim never uses Round.let_set except [game.finish]
 // Only a press starts a flip.
 claim never uses Motion.flip except [game.press]
 
+// The game only scrolls the page to go back up to a new wall.
+claim never uses Window.focus except [game.begin, dialog.ConfirmDialog, tooltips.Tooltips]
+
+// A reload would otherwise go back to where the page was scrolled, as to the gallery.
+task open_at_the_wall {
+  await next_draw()
+  Window.scroll("html", 0, 0)
+}
+
 view Page() {
   <main on.keydown={press_key(event)} on.keyup={if event.key == "ArrowRight" { game.hurry(false) }}>
     <Header/>

@@ -17,13 +17,14 @@
 /* If a finger that shifts here began a scroll, the browser would cancel any tap on the wall too. */
 .buttons .hurry:enabled { touch-action: none }
 
-/* On a small phone, the buttons have to fit below the wall. */
-@media (orientation: portrait) and (max-height: 700px) {
+/* In a small window, the buttons have to fit below the wall or beside it. */
+@media (max-width: 720px) and (max-height: 720px), (max-height: 400px) {
   .controls { gap: 0.375rem }
   .tally { display: flex; justify-content: space-between; padding-block: 0.2rem }
   .tally div { flex-direction: row; align-items: baseline; gap: 0.4rem }
   .tally dd { font-size: 1.2rem }
   .report { font-size: 0.875rem; line-height: 1.3 }
+  .main { gap: 0.25rem; font-size: 1.1rem }
 }
 
 @media (hover: none) { .keys { display: none } }

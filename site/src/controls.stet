@@ -1,5 +1,6 @@
 // The score so far, and the buttons that play the game.
 import icons { Icon }
+import ./focus { focus_in_place }
 import ./game
 import ./levels { advice }
 import ./stage { contact_of }
@@ -38,7 +39,7 @@ view MainButton() {
   <button
     id="main-button"
     class="primary main"
-    autofocus={game.phase != :playing}
+    on.mount={focus_in_place("main-button")}
     on.pointerdown={if event.button == 0 { game.press() }}
     on.click={if event.click_count == 0 { game.press() }}
   >
@@ -85,7 +86,7 @@ view PeelButton() {
   // A peel disables this button, so the focus has to go elsewhere.
   fn peel() {
     game.peel()
-    Window.focus("main-button")
+    focus_in_place("main-button")
   }
 
   <button

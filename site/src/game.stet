@@ -2,6 +2,7 @@
 import router
 import widgets/dialog
 import ./cutter
+import ./focus { focus_in_place }
 import ./levels { Level }
 import ./motion { Motion }
 import ./pace { frame_seconds, pace_for }
@@ -137,7 +138,11 @@ action settle(time: Duration) {
 }
 
 pub fn pause() {
-  if @phase == :playing { @phase = :paused }
+  if @phase == :playing {
+    @phase = :paused
+    focus_in_place("main-button")
+  }
+
   @is_hurrying = false
   @touches.call_off()
 }
@@ -187,6 +192,7 @@ fn advance(seconds: F64) {
 fn wait_to_set() {
   @phase = :waiting
   @is_hurrying = false
+  focus_in_place("main-button")
   settle(1s)
 }
 

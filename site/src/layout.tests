@@ -1,7 +1,7 @@
 // These need a real browser, since they measure where things are on the screen. They use the real
 // speaker too.
 import random
-import test_tabs { BoundingBox, BrowserTab, css, open_blank_tab, open_tab, wait }
+import test_tabs { BoundingBox, BrowserTab, css, open_blank_tab, open_tab, role, wait }
 import ./levels { Level }
 import ./player { lay_scraps, peel_button }
 
@@ -189,6 +189,24 @@ test "in a window that's too small for the buttons, nothing in a game scrolls th
   wait(1s)
   tab.tap("On to Knossos")
   expect tab.is_focused("Start") and tab.bounding_box(css(".wall")) == wall
+}
+
+test "a page that's reloaded while it's scrolled to the gallery opens at the wall" {
+  tab = open_at(390, 664)
+  tab.scroll_by(css("main"), 0.0, 300.0)
+  expect not is_within(tab.bounding_box(css(".wall")), 390, 664)
+  tab.reload()
+  expect_all_shows(tab, 390, 664)
+}
+
+test "the notice of a failed save hides neither the wall nor the buttons" {
+  (width, height) = each((320, 550), (560, 320), (390, 844), (1280, 800))
+  tab = open_at(width, height)
+  tab.set_storage_full(true)
+  tab.tap("Mute")
+  notice = tab.bounding_box(role(:alert))
+  expect is_within(notice, width, height)
+  expect not tab.bounding_boxes(css(".wall .frame, .controls")).any(box => box.overlaps(notice))
 }
 
 test "the whole wall shows on a small phone that's held sideways" {

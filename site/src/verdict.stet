@@ -1,5 +1,6 @@
 // What takes the controls' place once a border is finished.
 import icons { Icon }
+import ./focus { focus_in_place }
 import ./game
 import ./score { Score }
 import ./wording { describe_score, headline }
@@ -7,10 +8,11 @@ import ./wording { describe_score, headline }
 // This takes the focus itself, so that one press too many doesn't skip past the finished border.
 pub view Verdict(score: Score) {
   <section
+    id="verdict"
     class="verdict"
     aria-label="Result"
     tabindex="-1"
-    autofocus
+    on.mount={focus_in_place("verdict")}
     on.keydown.space={if event.target_is_self { event.prevent_default() }}
   >
     <div class="honors">

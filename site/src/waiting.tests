@@ -91,8 +91,8 @@ test "a tap on Let it set doesn't also work the switch that comes up under the f
   tab.visit("/")
   _ = lay_scraps(tab)
   wait(1s)
-  finger = tab.bounding_box("Let it set").y + 3.0
-  tab.finger_down("Let it set", 40.0, 3.0)
+  finger = tab.bounding_box("Let it set").y + 48.0
+  tab.finger_down("Let it set", 40.0, 48.0)
   wait(100ms)
   label = tab.bounding_box(css(".verdict label"))
   expect label.y < finger < label.y + label.height
