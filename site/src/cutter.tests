@@ -77,3 +77,29 @@ test "each sheet has a gap to itself, except where two share one" (level: Level,
 }
 
 expect deal(:ostia, 1) != deal(:ostia, 2)
+
+// The joints at which all of a sheet's tiles would stick.
+fn exact_fits(mosaic: Mosaic, sheet: Int) -> List<Int> {
+  shape = outline(mosaic, sheet)
+  gaps = mosaic.rows.map(row => List.filled_by(mosaic.columns, column => row.is_free(column)))
+  List.filled_by(mosaic.columns, hinge => hinge).filter(hinge => {
+    List
+      .filled_by(shape.size, row => row)
+      .all(row => shape[row].all(depth => gaps[row][(hinge + depth) % mosaic.columns]))
+  })
+}
+
+test "a player who flips at the first exact fit makes Ostia perfect in four flips" {
+  set_time_limit(240s)
+  perfect = Mosaic.cut(designs.design(:ostia), []).rows
+  for seed in 0..2000 {
+    var mosaic = deal(:ostia, seed), edge = 0
+    for sheet in 0..4 {
+      fits = exact_fits(mosaic, sheet)
+      edge = fits.first_where(hinge => hinge >= edge) else fits[0]
+      mosaic = mosaic.flipped(sheet, edge)
+    }
+
+    expect mosaic.rows == perfect
+  }
+}
