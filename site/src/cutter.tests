@@ -103,3 +103,25 @@ test "a player who flips at the first exact fit makes Ostia perfect in four flip
     expect mosaic.rows == perfect
   }
 }
+
+test "a sheet fits exactly only where it was cut, on each wall whose gaps aren't shared" {
+  set_time_limit(240s)
+  (level, tiles) = each(
+    (Level.ostia, 27),
+    (Level.knossos, 34),
+    (Level.athens, 25),
+    (Level.pompeii, 25),
+    (Level.ravenna, 25),
+    (Level.antioch, 29),
+  )
+  for seed in 0..2000 {
+    mosaic = deal(level, seed)
+    shapes = List.filled_by(level.sheets, sheet => trimmed(outline(mosaic, sheet)))
+    for sheet, shape in shapes {
+      expect exact_fits(mosaic, sheet) == [mosaic.homes[sheet]]
+      expect shapes.count(other => other == shape) == 1 and shape.sum(row => row.size) == tiles
+      twin = trimmed(shape.map(depths => depths.map(depth => -depth).sorted()))
+      if level is :athens | :ravenna | :antioch { expect shapes.has(twin) }
+    }
+  }
+}
