@@ -38,6 +38,10 @@ fn gaps_for(level: Level, design: Design, edit rng: Rng) -> List<Stencil> {
   while stencils.size < level.sheets {
     hinge = stencils.size * spacing
     spans = ragged(design.rows.size, width, edit rng)
+
+    // A sheet would fit both of two gaps of one shape, so this draws again. Twins come in together,
+    // so a new shape's twin is new too. Shared gaps are told apart by color.
+    if level.gaps != :shared and stencils.any(earlier => earlier.spans == spans) { continue }
     stencils.push(Stencil { hinge, spans })
     match level.gaps {
       :separate => {}
