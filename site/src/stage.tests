@@ -1,19 +1,22 @@
-// Touches on the wall. These need a real browser, which takes a pinch or a swipe over for itself.
+// Touches on the wall and the buttons. These need a real browser, which takes a pinch or a swipe
+// over for itself.
 import test_tabs { BrowserTab, css, open_blank_tab, open_tab, wait }
 import ./eyes { shapes_in }
 import ./player {
-  Earplugs, flip_at, peel_button, peels_left, position, right_hinge, slide_to, speed, tally,
+  Earplugs, flip_at, lay_scraps, peel_button, peels_left, position, right_hinge, slide_to, speed,
+  tally,
 }
 import ./sound { Speaker }
 
 with test_tabs, Speaker = Earplugs {}
 
 const wall = css(".stage")
+const main_button = css("#main-button")
 
-fn open_phone() -> BrowserTab {
+fn open_phone(width: Int = 320, height: Int = 568) -> BrowserTab {
   tab = open_blank_tab()
   tab.add_touch_screen()
-  tab.resize(320, 568)
+  tab.resize(width, height)
   tab.visit("/")
   tab.set_frame_rate(10)
   tab
@@ -241,6 +244,55 @@ test "the second of two quick taps on a waiting wall doesn't hold the sheet, or 
   expect (position(tab) - landed_at - 1.2).abs() < 0.01
   tab.finger_up()
   expect (speed(tab), tally(tab)) == (3.0, [108, 0, 0])
+}
+
+fn swipe_from_button(tab: BrowserTab) {
+  tab.finger_down(main_button, 40.0, 20.0)
+  tab.finger_move(main_button, 40.0, -140.0)
+  tab.finger_up()
+}
+
+test "a swipe from Flip scrolls the page, and lays no tiles" {
+  set_time_limit(120s)
+  tab = open_phone(width: 390, height: 664)
+  start(tab)
+  slide_to(tab, right_hinge(tab) + 1)
+  top = tab.bounding_box(wall).y
+  swipe_from_button(tab)
+  expect (speed(tab), tally(tab)) == (3.0, [108, 0, 0])
+  expect tab.bounding_box(wall).y < top - 100.0
+}
+
+test "a finger on Flip and one on the wall lay no tiles, whichever lands or lifts first" {
+  set_time_limit(120s)
+  (first, second) = each((main_button, wall), (wall, main_button))
+  first_up = each(1, 2)
+  tab = open_phone(width: 390, height: 664)
+  start(tab)
+  slide_to(tab, right_hinge(tab) + 1)
+  tab.finger_down(first, 150.0, 30.0)
+  wait(40ms)
+  tab.finger_down(second, 150.0, 30.0, finger: 2)
+  tab.finger_up(finger: first_up)
+  tab.finger_up(finger: 3 - first_up)
+  expect (speed(tab), tally(tab)) == (3.0, [108, 0, 0])
+}
+
+test "a swipe from Start, Resume or Let it set leaves that button saying what it said" {
+  set_time_limit(240s)
+  tab = open_phone(width: 390, height: 664)
+  button = each("Start", "Resume", "Let it set")
+  if button == "Resume" {
+    start(tab)
+    tab.tap("Pause")
+  } else if button == "Let it set" {
+    _ = lay_scraps(tab)
+    wait(1s)
+  }
+
+  swipe_from_button(tab)
+  wait(1s)
+  expect tab.texts(main_button) == [button]
 }
 
 fn lay_a_sheet(tab: BrowserTab) {
