@@ -41,8 +41,10 @@ claim never uses Round.peel except [game.peel]
 claim before Round.peel { game.can_peel returned true }
 claim never uses Round.let_set except [game.finish]
 
-// Only a press starts a flip.
+// Only a press starts a flip, and no touch but a tap makes a press. Each of these functions either
+// handles keys or has a claim that says so.
 claim never uses Motion.flip except [game.press]
+claim never uses game.press except [press_key, controls.press_without_pointer, stage.press_wall, game.lift_finger]
 
 // The game only scrolls the page to go back up to a new wall.
 claim never uses Window.focus except [game.begin, dialog.ConfirmDialog, tooltips.Tooltips]

@@ -33,15 +33,14 @@ view Tally() {
   </dl>
 }
 
-// Timing is the game, so this acts as the pointer goes down. A click that has no pointer behind it
-// comes from a keyboard or a screen reader.
+// Timing is the game, so this acts as the pointer goes down.
 view MainButton() {
   <button
     id="main-button"
     class="primary main"
     on.mount={focus_in_place("main-button")}
     on.pointerdown={if event.button == 0 { game.press() }}
-    on.click={if event.click_count == 0 { game.press() }}
+    on.click={press_without_pointer(event)}
   >
     if game.phase == :playing {
       <Icon name={icons.flip_vertical_2}/>"Flip"
@@ -52,6 +51,13 @@ view MainButton() {
       if game.phase == :paused { "Resume" } else { "Start" }
     }
   </button>
+}
+
+// A click that has no pointer behind it comes from a keyboard or a screen reader.
+fn press_without_pointer(click: PointerEvent) {
+  claim if click.click_count != 0 { game.press never called }
+
+  if click.click_count == 0 { game.press() }
 }
 
 // Having a handler for moves makes the button hear a release that's outside it.

@@ -7,8 +7,6 @@ import ./sheet { Sheet }
 import ./touches { Contact }
 
 pub view Stage() {
-  claim never uses game.press except [press_wall, game.lift_finger]
-
   <div
     class="stage"
     class.finished={game.phase == :finished}

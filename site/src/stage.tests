@@ -354,35 +354,44 @@ test "a mouse on the wall flips as it's pressed, and not again as it's let go" {
 
 // A nudge is 6 pixels, so it takes two to stray. A slide is far enough for the browser to take
 // over.
-type Step = land | nudge | nudge_back | slide | linger | lift_oldest | lift_newest | interrupt
+type Step = land(Spot) | nudge | nudge_back | slide | linger | lift_oldest | lift_newest | interrupt
+type Spot = on_wall | on_button
 
-data Finger { number: Int, x: F64 = 150.0 }
+// `strayed` is how far the finger is to the right of where it landed.
+data Finger { number: Int, spot: Spot, strayed: F64 = 0.0 }
 
-fn Finger.y(self) -> F64 { 90.0 + 20.0 * F64(@number) }
+fn Finger.place(self) -> (Text, F64, F64) {
+  match @spot {
+    :on_wall => (wall, 150.0 + @strayed, 90.0 + 20.0 * F64(@number))
+    :on_button => (main_button, 80.0 + @strayed, 5.0 + 6.0 * F64(@number))
+  }
+}
 
-// Lands a finger on the wall, takes steps for as long as any is down, and lifts those that are
-// left. It returns whether that was a tap, and expects the sheet to stand just while it could be.
-fn gesture(tab: BrowserTab, steps: [Step], is_playing: Bool) -> Bool {
+// Lands a finger, takes steps for as long as any is down, and lifts those that are left.
+// It returns whether that was a tap, and expects the sheet to stand just while it could be.
+fn gesture(tab: BrowserTab, first: Spot, steps: [Step], is_playing: Bool) -> Bool {
   var down = List<Finger>(), landings = 0, time = 0ms, is_tap = true
-  for step in [Step.land] + steps {
+  for step in [Step.land(first)] + steps {
     match step {
-      :land => {
+      :land(spot) => {
         landings += 1
-        finger = Finger { number: landings }
-        tab.finger_down(wall, finger.x, finger.y(), finger: finger.number)
+        finger = Finger { number: landings, spot }
+        (target, x, y) = finger.place()
+        tab.finger_down(target, x, y, finger: finger.number)
         down.push(finger)
         if landings > 1 { is_tap = false }
       }
       :nudge | :nudge_back | :slide => {
         edit finger = down[0]
-        finger.x += match step {
+        finger.strayed += match step {
           :nudge => -6.0
           :nudge_back => 6.0
           else => -24.0
         }
 
-        tab.finger_move(wall, finger.x, finger.y(), finger: finger.number)
-        if (finger.x - 150.0).abs() > 10.0 { is_tap = false }
+        (target, x, y) = finger.place()
+        tab.finger_move(target, x, y, finger: finger.number)
+        if finger.strayed.abs() > 10.0 { is_tap = false }
       }
       :linger => {
         before = position(tab)
@@ -412,6 +421,7 @@ type Steps = List<Step> where it.size <= 6
 
 test "of all gestures only a tap acts, and none leaves the sheet held or spoils the next tap" (
   state: State,
+  first: Spot,
   steps: Steps,
 ) {
   set_time_limit(240s)
@@ -419,7 +429,7 @@ test "of all gestures only a tap acts, and none leaves the sheet held or spoils 
   if state != :waiting { start(tab) }
   if state == :paused { tab.press("escape") }
 
-  is_tap = gesture(tab, steps, state == :playing)
+  is_tap = gesture(tab, first, steps, state == :playing)
   is_playing = is_tap or state == :playing
   flips = if is_tap and state == :playing { 1 } else { 0 }
   wait(2s)
