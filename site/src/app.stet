@@ -44,7 +44,13 @@ claim never uses Round.let_set except [game.finish]
 // Only a press starts a flip, and no touch but a tap makes a press. Each of these functions either
 // handles keys or has a claim that says so.
 claim never uses Motion.flip except [game.press]
-claim never uses game.press except [press_key, controls.press_without_pointer, stage.press_wall, game.lift_finger]
+
+claim never uses game.press except [
+  press_key,
+  controls.press_without_pointer,
+  stage.press_or_land,
+  game.lift_finger,
+]
 
 // The game only scrolls the page to go back up to a new wall.
 claim never uses Window.focus except [game.begin, dialog.ConfirmDialog, tooltips.Tooltips]

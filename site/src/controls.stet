@@ -3,7 +3,7 @@ import icons { Icon }
 import ./focus { focus_in_place }
 import ./game
 import ./levels { advice }
-import ./stage { contact_of }
+import ./stage { contact_of, press_or_land }
 import ./touches { Contact, Touches }
 import ./wording { describe_landing, describe_peel }
 
@@ -33,13 +33,16 @@ view Tally() {
   </dl>
 }
 
-// Timing is the game, so this acts as the pointer goes down.
+// Pointers and fingers work here just as they do on the wall.
 view MainButton() {
   <button
     id="main-button"
     class="primary main"
     on.mount={focus_in_place("main-button")}
-    on.pointerdown={if event.button == 0 { game.press() }}
+    on.pointerdown={press_or_land(event, :button)}
+    on.pointermove={if event.touch { game.move_finger(contact_of(event)) }}
+    on.pointerup={if event.touch { game.lift_finger(contact_of(event)) }}
+    on.pointercancel={if event.touch { game.forget_finger(event.id) }}
     on.click={press_without_pointer(event)}
   >
     if game.phase == :playing {

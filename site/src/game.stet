@@ -15,6 +15,9 @@ import ./tunes { Note }
 
 pub type Phase = ready | playing | paused | waiting | finished
 
+// What a finger has landed on.
+pub type Target = wall | button
+
 pub var level = saved.portfolio.next_level()
 pub var round = new_round(@level)
 pub var motion = Motion()
@@ -22,6 +25,7 @@ pub var phase = Phase.ready
 pub var is_hurrying = false
 pub var marks_mistakes = true
 var touches = Touches()
+var targets = Map<Int, Target>()
 
 // Once the last sheet has been put away, the border waits, or else it has set and has its verdict.
 tested claim (@phase is :waiting | :finished) == (@round.in_hand is none)
@@ -111,7 +115,10 @@ pub fn peel() {
   }
 }
 
-pub fn land_finger(contact: Contact) { @touches.land(contact, takes_presses()) }
+pub fn land_finger(contact: Contact, target: Target) {
+  @targets[contact.finger] = target
+  @touches.land(contact, takes_presses())
+}
 
 pub fn move_finger(contact: Contact) { @touches.move(contact) }
 
@@ -200,6 +207,13 @@ fn finish() {
   @round.let_set()
   @phase = :finished
   settle(1s)
+
+  // The verdict takes the main button's place, so a finger that's there is never heard to lift.
+  for finger, target in @targets {
+    if target == :button { forget_finger(finger) }
+  }
+
+  @targets.clear()
 }
 
 // A save can run other handlers, so it's kept out of the press that finishes a border. No new wall

@@ -10,7 +10,7 @@ pub view Stage() {
   <div
     class="stage"
     class.finished={game.phase == :finished}
-    on.pointerdown={press_wall(event)}
+    on.pointerdown={press_or_land(event, :wall)}
     on.pointermove={if event.touch { game.move_finger(contact_of(event)) }}
     on.pointerup={if event.touch { game.lift_finger(contact_of(event)) }}
     on.pointercancel={if event.touch { game.forget_finger(event.id) }}
@@ -28,10 +28,14 @@ pub view Stage() {
 }
 
 // A mouse or a pen acts at once. A finger may be starting a pinch or a swipe, so it has to wait.
-fn press_wall(event: PointerEvent) {
+pub fn press_or_land(event: PointerEvent, target: game.Target) {
   claim if event.touch { game.press never called }
 
-  if event.touch { game.land_finger(contact_of(event)) } else if event.button == 0 { game.press() }
+  if event.touch {
+    game.land_finger(contact_of(event), target)
+  } else if event.button == 0 {
+    game.press()
+  }
 }
 
 pub fn contact_of(event: PointerEvent) -> Contact {

@@ -85,13 +85,14 @@ test "a pinch and a swipe don't start or resume a game, and a tap then does" {
 
 test "a slow tap on the fastest wall flips on the joint where the finger landed" {
   set_time_limit(120s)
+  (target, x, y) = each((wall, 150.0, 150.0), (main_button, 40.0, 20.0))
   tab = open_phone()
   tab.set_frame_rate(20)
   tab.tap("Antioch")
   left = tally(tab)[0] - shapes_in(tab, ".sheet", rows: 6).size
   start(tab)
   slide_to(tab, right_hinge(tab, rows: 6), rows: 6)
-  tab.finger_down(wall, 150.0, 150.0)
+  tab.finger_down(target, x, y)
   wait(300ms)
   tab.finger_up()
   wait(1s)
@@ -100,14 +101,15 @@ test "a slow tap on the fastest wall flips on the joint where the finger landed"
 
 test "a tap that wobbles flips on time, while another finger holds Hurry" {
   set_time_limit(120s)
+  (target, x, y) = each((wall, 150.0, 150.0), (main_button, 40.0, 20.0))
   tab = open_phone()
   tab.set_frame_rate(20)
   start(tab)
   tab.finger_down("Hurry", 20.0, 20.0, finger: 2)
   slide_to(tab, right_hinge(tab))
-  tab.finger_down(wall, 150.0, 150.0)
-  tab.finger_move(wall, 150.0, 146.0)
-  wait(200ms)
+  tab.finger_down(target, x, y)
+  tab.finger_move(target, x, y - 4.0)
+  wait(300ms)
   tab.finger_up()
   wait(2s)
   expect (speed(tab), tally(tab)) == (9.0, [81, 0, 1])
@@ -187,7 +189,8 @@ test "a sheet that's flipped under a finger lands at once, and only once" {
   if each(false, true) {
     tab.press("space")
   } else {
-    tab.finger_down("Flip", 20.0, 20.0, finger: 2)
+    tab.hover("Flip")
+    tab.pointer_down()
   }
 
   wait(400ms)
@@ -352,6 +355,36 @@ test "a mouse on the wall flips as it's pressed, and not again as it's let go" {
   expect tally(tab)[2] == 1
 }
 
+test "a mouse that goes down on Flip at the right joint and stays down lays the whole sheet" {
+  tab = open_tab("/")
+  tab.click("Start")
+  tab.hover("Flip")
+  slide_to(tab, right_hinge(tab))
+  tab.pointer_down()
+  wait(2s)
+  expect tally(tab) == [81, 0, 1]
+}
+
+test "a finger that's on Flip as the verdict takes its place doesn't spoil the next wall's taps" {
+  set_time_limit(240s)
+  tab = open_phone()
+  start(tab)
+  for _ in 0..3 { flip_at(tab, right_hinge(tab)) }
+
+  slide_to(tab, right_hinge(tab))
+  tab.press("space")
+  wait(600ms)
+  tab.finger_down(main_button, 40.0, 20.0)
+  wait(400ms)
+  tab.finger_up()
+  wait(1s)
+  tab.tap("Play again")
+  start(tab)
+  tab.tap(wall)
+  wait(1s)
+  expect tally(tab)[2] == 1
+}
+
 // A nudge is 6 pixels, so it takes two to stray. A slide is far enough for the browser to take
 // over.
 type Step = land(Spot) | nudge | nudge_back | slide | linger | lift_oldest | lift_newest | interrupt
@@ -438,4 +471,12 @@ test "of all gestures only a tap acts, and none leaves the sheet held or spoils 
   tab.tap(wall)
   wait(2s)
   expect (speed(tab), tally(tab)[2]) == (3.0, if is_playing { flips + 1 } else { 0 })
+}
+
+test "two fingers on Resume are no tap" {
+  tab = open_phone()
+  start(tab)
+  tab.press("escape")
+  expect not gesture(tab, :on_button, [:land(:on_button)], false)
+  expect tab.is_visible("Resume")
 }

@@ -1,4 +1,5 @@
-// Tells a tap on the wall from a pinch, a swipe, a long hold or a touch that's interrupted.
+// Tells a tap from a pinch, a swipe, a long hold or a touch that's interrupted. The main button
+// counts as part of the wall here.
 
 // These are in milliseconds and in pixels.
 const longest_tap = 500.0

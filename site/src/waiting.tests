@@ -94,10 +94,10 @@ test "a tap on Let it set doesn't also work the switch that comes up under the f
   finger = tab.bounding_box("Let it set").y + 48.0
   tab.finger_down("Let it set", 40.0, 48.0)
   wait(100ms)
+  tab.finger_up()
   label = tab.bounding_box(css(".verdict label"))
   expect label.y < finger < label.y + label.height
-  tab.finger_up()
-  expect tab.is_checked("Mark the wrong tiles")
+  expect tab.is_checked("Mark the wrong tiles") and tab.is_focused(css(".verdict"))
   tab.tap("Mark the wrong tiles")
   expect not tab.is_checked("Mark the wrong tiles")
 }
