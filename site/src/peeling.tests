@@ -133,6 +133,26 @@ test "the keys still work when Peel is disabled while it has the focus" {
   expect tally(tab)[2] == 2
 }
 
+test "Enter twice on Peel only peels, and a later Enter flips or resumes" {
+  set_time_limit(120s)
+  is_paused = each(false, true)
+  tab = started_in_chromium()
+  _ = flip_late(tab)
+  expect tally(tab)[0] == 108 - 23
+  if is_paused { tab.press("escape") }
+  tab.press_in(peel_button, "enter")
+  wait(150ms)
+  tab.press("enter")
+  wait(1s)
+  expect tally(tab) == [108, 0, 1] and peels_left(tab) == 2
+  expect tab.is_visible("Resume") == is_paused
+
+  tab.press("enter")
+  wait(1s)
+  expect tally(tab)[2] == if is_paused { 1 } else { 2 }
+  expect not tab.is_visible("Resume")
+}
+
 test "a game has three peels, and the next game has three more" {
   set_time_limit(120s)
   tab = started()
