@@ -153,6 +153,46 @@ test "Enter twice on Peel only peels, and a later Enter flips or resumes" {
   expect not tab.is_visible("Resume")
 }
 
+type Peeling = enter | backspace | click
+type Press = enter | shift_enter | space | click_button | click_wall
+
+test "however a flip is peeled, Enter alone is ignored, and only for a third of a second" {
+  set_time_limit(120s)
+  is_paused = each(false, true)
+  peeling = Peeling.all[each(0..3)]
+  (press, delay) = each(
+    (Press.enter, 0ms),
+    (Press.shift_enter, 150ms),
+    (Press.enter, 300ms),
+    (Press.enter, 400ms),
+    (Press.space, 0ms),
+    (Press.click_button, 0ms),
+    (Press.click_wall, 0ms),
+  )
+  tab = started()
+  flip_at(tab, right_hinge(tab))
+  if is_paused { tab.press("escape") }
+  match peeling {
+    :enter => tab.press_in(peel_button, "enter")
+    :backspace => tab.press("backspace")
+    :click => tab.click(peel_button)
+  }
+
+  wait(delay)
+  match press {
+    :enter => tab.press("enter")
+    :shift_enter => tab.press("shift+enter")
+    :space => tab.press("space")
+    :click_button => tab.click(css("#main-button"))
+    :click_wall => tab.click(css(".stage"))
+  }
+
+  wait(1s)
+  acts = press is not (:enter | :shift_enter) or delay > 350ms
+  expect peels_left(tab) == 2 and tab.is_visible("Resume") == (is_paused and not acts)
+  expect tally(tab)[2] == if acts and not is_paused { 2 } else { 1 }
+}
+
 test "a game has three peels, and the next game has three more" {
   set_time_limit(120s)
   tab = started()
