@@ -33,7 +33,8 @@ view Tally() {
   </dl>
 }
 
-// Pointers and fingers work here just as they do on the wall.
+// Pointers and fingers work here just as they do on the wall. Peel hands this the focus, so it
+// ignores Enter just after a peel.
 view MainButton() {
   <button
     id="main-button"
@@ -43,6 +44,7 @@ view MainButton() {
     on.pointermove={if event.touch { game.move_finger(contact_of(event)) }}
     on.pointerup={if event.touch { game.lift_finger(contact_of(event)) }}
     on.pointercancel={if event.touch { game.forget_finger(event.id) }}
+    on.keydown={if event.key == "Enter" and game.has_just_peeled { event.prevent_default() }}
     on.click={press_without_pointer(event)}
   >
     if game.phase == :playing {

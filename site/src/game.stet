@@ -13,6 +13,9 @@ import ./sound { Speaker }
 import ./touches { Contact, Touches }
 import ./tunes { Note }
 
+// A press that comes this soon after another may be the second half of a double one.
+const double_press_time = 350ms
+
 pub type Phase = ready | playing | paused | waiting | finished
 
 // What a finger has landed on.
@@ -35,6 +38,7 @@ tested claim (@phase == :finished) == @round.is_finished()
 pub live border = @round.border()
 pub live wet_cells = @round.wet_cells()
 pub live has_unfinished_work = @round.flips > 0 and @phase != :finished
+pub live has_just_peeled = follow_peel.running
 
 // The first wall always has the guide, since that's what teaches the mirror.
 pub live has_guide = saved.settings.is_guided or @level == :ostia
@@ -109,10 +113,17 @@ pub fn peel() {
   @touches.call_off()
   @round.peel()
   @motion.end_rest()
+  follow_peel()
   if @phase == :waiting {
     @phase = :playing
     settle.stop()
   }
+}
+
+action follow_peel() {
+  restart if running
+
+  await sleep(double_press_time)
 }
 
 pub fn land_finger(contact: Contact, target: Target) {
@@ -133,7 +144,7 @@ pub fn forget_finger(finger: Int) { @touches.forget(finger) }
 
 fn play() {
   @phase = :playing
-  settle(350ms)
+  settle(double_press_time)
 }
 
 // Presses are ignored while this runs, so that a double click on Start doesn't also flip, and a
