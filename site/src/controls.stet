@@ -5,7 +5,7 @@ import ./game
 import ./levels { advice }
 import ./stage { contact_of, press_or_land }
 import ./touches { Contact, Touches }
-import ./wording { describe_landing, describe_peel }
+import ./wording { describe_landing, describe_peel, reason_for_waiting }
 
 pub view Controls() {
   <section class="controls" aria-label="Play">
@@ -16,6 +16,7 @@ pub view Controls() {
         some(:peeled(tiles)) => "{describe_peel(tiles, game.round.peels_left())}"
         none => "{advice(game.level)}"
       }
+      if game.phase == :waiting { " {reason_for_waiting}" }
     </p>
     <div class="buttons"><HurryButton/><MainButton/><PeelButton/><PauseButton/></div>
     <p class="keys">

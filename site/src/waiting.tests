@@ -38,6 +38,20 @@ test "a border that ends on a wrong tile waits, can be peeled, and is saved once
   expect laid.size == 192 and shapes_in(tab, ".choice-ostia .laid") == laid
 }
 
+test "a waiting border's report says why it waits, and no other report does" {
+  set_time_limit(120s)
+  tab = open_tab("/")
+  scraps = leave_scraps(tab).sorted_by(scrap => scrap.is_wrong)
+  expect tab.texts(role(:status)) == ["23 tiles stuck, {tally(tab)[1]} wrong. 4 ride back."]
+  expect tally(tab)[1] > 0
+  for scrap in scraps { flip_at(tab, aim(tab, scrap)) }
+
+  expect tab.texts(role(:status))
+    == ["1 tile stuck, 1 wrong. That flip is still wet: peel it off, or let it set."]
+  tab.press("backspace")
+  expect tab.texts(role(:status)) == ["1 tile peeled off. 2 peels left."]
+}
+
 test "a last flip that's right doesn't wait, whatever wrong tiles have set" {
   set_time_limit(120s)
   tab = open_tab("/")

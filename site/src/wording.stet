@@ -17,6 +17,8 @@ pub fn describe_landing(landing: Landing) -> Text {
   "{stuck.with_noun("tile", "tiles")} stuck, {verdict}.{rest}"
 }
 
+pub const reason_for_waiting = "That flip is still wet: peel it off, or let it set."
+
 pub fn describe_peel(tiles: Int, left: Int) -> Text {
   "{tiles.with_noun("tile", "tiles")} peeled off. {left.with_noun("peel", "peels")} left."
 }
