@@ -53,7 +53,7 @@ claim never uses game.press except [
 ]
 
 // The game only scrolls the page to go back up to a new wall.
-claim never uses Window.focus except [game.begin, dialog.ConfirmDialog, tooltips.Tooltips]
+claim never uses Window.focus except [game.begin]
 
 // A reload would otherwise go back to where the page was scrolled, as to the gallery.
 task open_at_the_wall {
