@@ -52,7 +52,8 @@ claim never uses game.press except [
   game.lift_finger,
 ]
 
-// The game only scrolls the page to go back up to a new wall.
+// Window.focus can scroll the wall out of view, so it's only for where the page then goes to the
+// top.
 claim never uses Window.focus except [game.begin]
 
 // A reload would otherwise go back to where the page was scrolled, as to the gallery.

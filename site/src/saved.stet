@@ -38,6 +38,8 @@ pub fn toggle_sound() { change_settings(it => it.is_muted = not it.is_muted) }
 
 fn change_settings(make_change: pure fn(edit Settings)) {
   @choices.change(make_change)
+
+  // An earlier failure may be all that stopped it.
   if @choices.has_failed { @choices.set(@choices.value) }
   if @choices.has_failed { @failed_saves += 1 }
 }
