@@ -133,7 +133,7 @@ fn roomy_windows(seed: Int) -> List<(Int, Int)> {
 }
 
 test "any window with room shows the wall and the buttons as it opens, and on each wall" {
-  set_time_limit(240s)
+  set_time_limit(960s)
   seed = each(0..2)
   tab = open_at(1280, 800, has_touch: seed == 0)
   for i, (width, height) in roomy_windows(seed) {

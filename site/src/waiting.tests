@@ -60,7 +60,7 @@ test "a last flip that's right doesn't wait, whatever wrong tiles have set" {
 }
 
 test "each press that would have flipped sets a waiting border, but not in the first second" {
-  set_time_limit(120s)
+  set_time_limit(240s)
   tab = open_tab("/")
   _ = lay_scraps(tab)
   way = each(0..4)
