@@ -42,7 +42,7 @@ pub fn Motion.flip(edit self) {
     identical(self, old self)
   }
 
-  claim if (old self).is_in_range() { @hinge() == (old self).hinge() }
+  claim if (old self).is_in_range() { @is_in_range() and @hinge() == (old self).hinge() }
 
   if @flip_time is not none { return }
   proof rounding_twice(@position)
