@@ -1,6 +1,8 @@
 import test_tabs { BrowserTab, css, open_tab, role, wait }
-import ./eyes { Seen, grid, ostia_design, shapes_in, shapes_of }
-import ./player { Earplugs, flip_at, position, reflected, right_hinge, slide_to, speed, tally }
+import ./eyes { Seen, grid, ostia_design, shapes_in, shapes_of, wrong_at_ostia }
+import ./player {
+  Earplugs, flip_at, position, reflected, right_hinge, slide_to, speed, tally, wall,
+}
 
 with test_tabs, Speaker = Earplugs {}
 
@@ -40,7 +42,7 @@ test "a mistimed flip lands mirrored, and the tiles that find no room ride back"
 
   gaps = grid(before)
   stuck = reflected(sheet, hinge).filter(tile => gaps[tile.row][tile.column] == '_')
-  wrong = stuck.count(tile => Char(ostia_design()[tile.row][tile.column]) != tile.letter)
+  wrong = wrong_at_ostia(stuck).size
   expect grid(shapes_in(tab, ".wall .laid")) == grid(before + stuck)
 
   // The sheet is trimmed, so the first tile that rides back is in the last column before the edge.
@@ -67,7 +69,7 @@ test "the wall, the button, Space and Enter each flip once" {
   tab.click("Start")
   wait(1s)
   match each(0..5) {
-    0 => tab.click(css(".stage"))
+    0 => tab.click(wall)
     1 => tab.click("Flip")
     2 => tab.double_click("Flip")
     3 => tab.press("space")

@@ -65,3 +65,9 @@ pub fn grid(shapes: [Seen], rows: Int = 4) -> List<Text> {
 pub fn ostia_design() -> List<Text> {
   ["...bbb..", "..bb.b..", ".bbt....", "bbttttbb"].map(motif => motif.repeat(6))
 }
+
+// The tiles that aren't the color that Ostia's design has in their cells.
+pub fn wrong_at_ostia(tiles: [Seen]) -> List<Seen> {
+  design = ostia_design()
+  tiles.filter(tile => Char(design[tile.row][tile.column]) != tile.letter)
+}

@@ -2,7 +2,7 @@ import json
 import test_tabs { BrowserTab, css, open_blank_tab, open_tab, role, wait }
 import ./colors
 import ./designs
-import ./eyes { grid, ostia_design, shapes_in, whole }
+import ./eyes { grid, ostia_design, shapes_in, whole, wrong_at_ostia }
 import ./levels { Level }
 import ./player {
   Earplugs, finish_perfectly, flip_at, play_blindly, play_perfectly, play_with_a_peel, position,
@@ -20,7 +20,7 @@ test "a finished border hangs in the gallery with its mistakes, until a better o
   tab.reload()
   expect tab.texts(css("h2")) == ["Knossos"]
   expect shapes_in(tab, ".choice-ostia .laid") == botched
-  wrong = botched.count(tile => Char(ostia_design()[tile.row][tile.column]) != tile.letter)
+  wrong = wrong_at_ostia(botched).size
   expect tab.attribute(css(".choice-ostia"), "data-tip")
     == "Best: {100 * (108 - wrong) / 108}% in {flips} flips"
 

@@ -3,7 +3,7 @@
 import random
 import test_tabs { BoundingBox, BrowserTab, css, open_blank_tab, open_tab, role, wait }
 import ./levels { Level }
-import ./player { lay_scraps, peel_button }
+import ./player { lay_scraps, main_button, open_phone, peel_button }
 
 with test_tabs
 
@@ -47,11 +47,7 @@ fn is_within(box: BoundingBox, width: Int, height: Int) -> Bool {
 
 test "the wall and all four buttons show on the smallest phone, and stay put as tiles are laid" {
   set_time_limit(120s)
-  tab = open_blank_tab()
-  tab.add_touch_screen()
-  tab.resize(320, 568)
-  tab.visit("/")
-  tab.set_frame_rate(10)
+  tab = open_phone(width: 320, height: 568)
   tab.tap(Level.all[each(0..8)].title)
   tab.press("space")
   wait(1s)
@@ -72,15 +68,6 @@ test "the wall and all four buttons show on the smallest phone, and stay put as 
   }
 }
 
-fn open_at(width: Int, height: Int, has_touch: Bool = true) -> BrowserTab {
-  tab = open_blank_tab()
-  if has_touch { tab.add_touch_screen() }
-  tab.resize(width, height)
-  tab.visit("/")
-  tab.set_frame_rate(10)
-  tab
-}
-
 fn expect_wall_shows(tab: BrowserTab, width: Int, height: Int) {
   expect is_within(tab.bounding_box(css(".wall")), width, height)
   expect tab.bounding_box(css(".wall .frame")).width >= 240.0
@@ -89,7 +76,7 @@ fn expect_wall_shows(tab: BrowserTab, width: Int, height: Int) {
 fn expect_all_shows(tab: BrowserTab, width: Int, height: Int) {
   expect_wall_shows(tab, width, height)
   buttons = tab.bounding_boxes(css(".controls button"))
-  main = tab.bounding_box(css("#main-button"))
+  main = tab.bounding_box(main_button)
   expect buttons.size == 4 and buttons.count(box => box.width < main.width) == 3
   for box in buttons {
     expect is_within(box, width, height) and min(box.width, box.height) >= 44.0
@@ -99,7 +86,7 @@ fn expect_all_shows(tab: BrowserTab, width: Int, height: Int) {
 test "a page that's opened on a small phone shows the wall and the buttons all through a game" {
   set_time_limit(240s)
   (width, height) = each((568, 320), (600, 400), (667, 331), (375, 553), (360, 560), (320, 550))
-  tab = open_at(width, height)
+  tab = open_phone(width: width, height: height)
   expect_all_shows(tab, width, height)
   for key in ["space", "escape"] {
     tab.press(key)
@@ -135,7 +122,8 @@ fn roomy_windows(seed: Int) -> List<(Int, Int)> {
 test "any window with room shows the wall and the buttons as it opens, and on each wall" {
   set_time_limit(960s)
   seed = each(0..2)
-  tab = open_at(1280, 800, has_touch: seed == 0)
+  tab = if seed == 0 { open_phone() } else { open_tab("/") }
+  tab.set_frame_rate(10)
   for i, (width, height) in roomy_windows(seed) {
     tab.resize(width, height)
     tab.visit("/")
@@ -151,7 +139,8 @@ test "any window with room shows the wall and the buttons as it opens, and on ea
 
 test "any window with room shows a waiting border with its buttons, and then the finished one" {
   set_time_limit(240s)
-  tab = open_at(1280, 800, has_touch: false)
+  tab = open_tab("/")
+  tab.resize(1280, 800)
   _ = lay_scraps(tab)
   wait(1s)
   for (width, height) in roomy_windows(2) {
@@ -170,7 +159,7 @@ test "any window with room shows a waiting border with its buttons, and then the
 test "in a window that's too small for the buttons, nothing in a game scrolls the wall away" {
   set_time_limit(240s)
   (width, height) = each((400, 300), (280, 380), (700, 200))
-  tab = open_at(width, height)
+  tab = open_phone(width: width, height: height)
   wall = tab.bounding_box(css(".wall"))
   expect is_within(wall, width, height)
 
@@ -192,7 +181,7 @@ test "in a window that's too small for the buttons, nothing in a game scrolls th
 }
 
 test "a page that's reloaded while it's scrolled to the gallery opens at the wall" {
-  tab = open_at(390, 664)
+  tab = open_phone(width: 390, height: 664)
   tab.scroll_by(css("main"), 0.0, 300.0)
   expect not is_within(tab.bounding_box(css(".wall")), 390, 664)
   tab.reload()
@@ -201,7 +190,7 @@ test "a page that's reloaded while it's scrolled to the gallery opens at the wal
 
 test "the notice of a failed save hides neither the wall nor the buttons" {
   (width, height) = each((320, 550), (560, 320), (390, 844), (1280, 800))
-  tab = open_at(width, height)
+  tab = open_phone(width: width, height: height)
   tab.set_storage_full(true)
   tab.tap("Mute")
   notice = tab.bounding_box(role(:alert))

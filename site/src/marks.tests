@@ -1,5 +1,5 @@
 import test_tabs { BrowserTab, css, open_tab }
-import ./eyes { ostia_design, shapes_in, shapes_of }
+import ./eyes { ostia_design, shapes_in, shapes_of, wrong_at_ostia }
 import ./player { Earplugs, flip_at, right_hinge }
 import ./sound { Speaker }
 
@@ -19,7 +19,7 @@ test "the last tiles to stick look wet, and their wrong ones are crossed, until 
     before = shapes_in(tab, ".wall .laid")
     flip_at(tab, hinge)
     stuck = shapes_in(tab, ".wall .laid").filter(tile => not before.has(tile))
-    wrong = stuck.filter(tile => Char(ostia_design()[tile.row][tile.column]) != tile.letter)
+    wrong = wrong_at_ostia(stuck)
     expect (stuck.size, wrong.size) == if hinge == late { (23, 7) } else { (3, 0) }
 
     if hinge == late {

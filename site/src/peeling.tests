@@ -2,8 +2,8 @@
 import test_tabs { BrowserTab, css, open_tab, role, wait }
 import ./eyes { Seen, shapes_in }
 import ./player {
-  Earplugs, finish_blindly, finish_perfectly, flip_at, flip_late, peel_button, peels_left, position,
-  right_hinge, slide_to, speed, start, tally,
+  Earplugs, finish_blindly, finish_perfectly, flip_at, flip_late, main_button, peel_button,
+  peels_left, position, right_hinge, slide_to, speed, start, tally, wall,
 }
 import ./sound { Speaker }
 
@@ -14,22 +14,13 @@ fn picture(tab: BrowserTab) -> List<List<Seen>> {
   [".wall .laid", ".wall .sketch", ".sheet"].map(group => shapes_in(tab, group))
 }
 
-fn started() -> BrowserTab {
-  tab = open_tab("/")
-  start(tab)
-  tab
-}
-
 // Only a real browser moves the focus by itself, and asking where something is takes a test there.
-fn started_in_chromium() -> BrowserTab {
-  tab = started()
-  _ = tab.bounding_box(peel_button)
-  tab
-}
+fn move_to_chromium(tab: BrowserTab) { _ = tab.bounding_box(peel_button) }
 
 test "a late flip is peeled off, and the border is then made perfect with Space alone" {
   set_time_limit(120s)
-  tab = started()
+  tab = open_tab("/")
+  start(tab)
   dealt = picture(tab)
   expect tab.is_disabled(peel_button) and peels_left(tab) == 3
   _ = flip_late(tab)
@@ -54,7 +45,8 @@ test "a late flip is peeled off, and the border is then made perfect with Space 
 
 test "a peel in a paused game brings the last sheet back, and the next waits its turn" {
   set_time_limit(120s)
-  tab = started()
+  tab = open_tab("/")
+  start(tab)
   flip_at(tab, right_hinge(tab))
   second = picture(tab)
   flip_at(tab, right_hinge(tab))
@@ -77,7 +69,8 @@ test "a peel in a paused game brings the last sheet back, and the next waits its
 
 test "Backspace during a flip never peels, and a flip with no room leaves the tiles wet" {
   set_time_limit(120s)
-  tab = started()
+  tab = open_tab("/")
+  start(tab)
   late = right_hinge(tab) + 1
   slide_to(tab, late)
   tab.press("space")
@@ -97,7 +90,8 @@ test "Backspace during a flip never peels, and a flip with no room leaves the ti
 
 test "nothing is peeled during a flip that's paused, before it lands or after" {
   (delay, on_paper) = each((100ms, 81), (400ms, 54))
-  tab = started()
+  tab = open_tab("/")
+  start(tab)
   flip_at(tab, right_hinge(tab))
   slide_to(tab, right_hinge(tab))
   tab.press("space")
@@ -109,7 +103,9 @@ test "nothing is peeled during a flip that's paused, before it lands or after" {
 
 test "nothing is peeled behind a dialog, even if the focus has left it" {
   set_time_limit(120s)
-  tab = started_in_chromium()
+  tab = open_tab("/")
+  start(tab)
+  move_to_chromium(tab)
   flip_at(tab, right_hinge(tab))
   tab.click("Knossos")
   for _ in 0..4 {
@@ -124,7 +120,9 @@ test "nothing is peeled behind a dialog, even if the focus has left it" {
 
 test "the keys still work when Peel is disabled while it has the focus" {
   set_time_limit(120s)
-  tab = started_in_chromium()
+  tab = open_tab("/")
+  start(tab)
+  move_to_chromium(tab)
   flip_at(tab, right_hinge(tab))
   tab.press_in(peel_button, each("enter", "backspace"))
   expect tally(tab) == [108, 0, 1] and speed(tab) == 3.0
@@ -136,7 +134,9 @@ test "the keys still work when Peel is disabled while it has the focus" {
 test "Enter twice on Peel only peels, and a later Enter flips or resumes" {
   set_time_limit(120s)
   is_paused = each(false, true)
-  tab = started_in_chromium()
+  tab = open_tab("/")
+  start(tab)
+  move_to_chromium(tab)
   _ = flip_late(tab)
   expect tally(tab)[0] == 108 - 23
   if is_paused { tab.press("escape") }
@@ -169,7 +169,8 @@ test "however a flip is peeled, Enter alone is ignored, and only for a third of 
     (Press.click_button, 0ms),
     (Press.click_wall, 0ms),
   )
-  tab = started()
+  tab = open_tab("/")
+  start(tab)
   flip_at(tab, right_hinge(tab))
   if is_paused { tab.press("escape") }
   match peeling {
@@ -183,8 +184,8 @@ test "however a flip is peeled, Enter alone is ignored, and only for a third of 
     :enter => tab.press("enter")
     :shift_enter => tab.press("shift+enter")
     :space => tab.press("space")
-    :click_button => tab.click(css("#main-button"))
-    :click_wall => tab.click(css(".stage"))
+    :click_button => tab.click(main_button)
+    :click_wall => tab.click(wall)
   }
 
   wait(1s)
@@ -195,7 +196,8 @@ test "however a flip is peeled, Enter alone is ignored, and only for a third of 
 
 test "a game has three peels, and the next game has three more" {
   set_time_limit(120s)
-  tab = started()
+  tab = open_tab("/")
+  start(tab)
   for _ in 0..3 {
     _ = flip_late(tab)
     tab.press("backspace")

@@ -1,8 +1,22 @@
 // Plays the game in a tab, knowing only what's drawn there.
-import test_tabs { BrowserTab, css, role, wait }
+import test_tabs { BrowserTab, css, open_blank_tab, open_tab, role, wait }
 import ./eyes { Seen, number, shapes_in }
 import ./sound { Speaker }
 import ./tunes { Note }
+
+pub const wall = css(".stage")
+pub const main_button = css("#main-button")
+pub const peel_button = css(".peel")
+
+// A phone has a touch screen, and has its size before the page loads.
+pub fn open_phone(width: Int = 320, height: Int = 568) -> BrowserTab {
+  tab = open_blank_tab()
+  tab.add_touch_screen()
+  tab.resize(width, height)
+  tab.visit("/")
+  tab.set_frame_rate(10)
+  tab
+}
 
 // How many columns the sheet's leading edge has traveled.
 pub fn position(tab: BrowserTab, rows: Int = 4) -> F64 {
@@ -57,16 +71,21 @@ pub fn tally(tab: BrowserTab) -> List<Int> {
   tab.texts(css(".tally dd")).map(text => text.to_int() else panic("not a number"))
 }
 
-pub const peel_button = css(".peel")
-
 pub fn peels_left(tab: BrowserTab) -> Int {
   tab.texts(css(".peel b"))[0].to_int() else panic("not a number")
 }
 
-pub fn start(tab: BrowserTab) {
+// Returns once the game would take a flip.
+pub fn start(tab: BrowserTab, by_touch: Bool = false) {
   tab.set_frame_rate(20)
-  tab.click("Start")
+  if by_touch { tab.tap("Start") } else { tab.click("Start") }
   wait(400ms)
+}
+
+// Flips each sheet at its right joint. It returns about a fifth of a second after the last flip has
+// ended.
+pub fn lay_sheets(tab: BrowserTab, count: Int) {
+  for _ in 0..count { flip_at(tab, right_hinge(tab)) }
 }
 
 // Flips one column past the sheet's right joint, and returns where that was.
@@ -127,8 +146,7 @@ pub data Scrap { row: Int, gap: Int, is_wrong: Bool }
 // Lays three sheets rightly and the fourth late, which leaves a tile and a gap in each row.
 pub fn leave_scraps(tab: BrowserTab) -> List<Scrap> {
   if tab.is_visible("Start") { start(tab) }
-  for _ in 0..3 { flip_at(tab, right_hinge(tab)) }
-
+  lay_sheets(tab, 3)
   _ = flip_late(tab)
   gaps = shapes_in(tab, ".wall .sketch")
   shapes_in(tab, ".sheet").map(tile => Scrap {

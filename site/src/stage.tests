@@ -3,29 +3,12 @@
 import test_tabs { BrowserTab, css, open_blank_tab, open_tab, wait }
 import ./eyes { shapes_in }
 import ./player {
-  Earplugs, flip_at, lay_scraps, peel_button, peels_left, position, right_hinge, slide_to, speed,
-  tally,
+  Earplugs, flip_at, lay_scraps, lay_sheets, main_button, open_phone, peel_button, peels_left,
+  position, right_hinge, slide_to, speed, start, tally, wall,
 }
 import ./sound { Speaker }
 
 with test_tabs, Speaker = Earplugs {}
-
-const wall = css(".stage")
-const main_button = css("#main-button")
-
-fn open_phone(width: Int = 320, height: Int = 568) -> BrowserTab {
-  tab = open_blank_tab()
-  tab.add_touch_screen()
-  tab.resize(width, height)
-  tab.visit("/")
-  tab.set_frame_rate(10)
-  tab
-}
-
-fn start(tab: BrowserTab) {
-  tab.tap("Start")
-  wait(600ms)
-}
 
 fn pinch(tab: BrowserTab, spread: F64 = 50.0, first_up: Int = 1) {
   tab.finger_down(wall, 120.0, 150.0)
@@ -49,7 +32,7 @@ fn swipe(tab: BrowserTab) {
 test "a pinch lays no tiles, whether or not the fingers move and whichever lifts first" {
   set_time_limit(120s)
   tab = open_phone()
-  start(tab)
+  start(tab, by_touch: true)
   slide_to(tab, right_hinge(tab) + 2)
   pinch(tab, spread: each(50.0, 0.0), first_up: each(1, 2))
   expect (speed(tab), tally(tab)) == (3.0, [108, 0, 0])
@@ -58,7 +41,7 @@ test "a pinch lays no tiles, whether or not the fingers move and whichever lifts
 test "a swipe scrolls the page, and lays no tiles" {
   set_time_limit(120s)
   tab = open_phone()
-  start(tab)
+  start(tab, by_touch: true)
   slide_to(tab, right_hinge(tab) + 2)
   top = tab.bounding_box(wall).y
   swipe(tab)
@@ -71,7 +54,7 @@ test "a pinch and a swipe don't start or resume a game, and a tap then does" {
   tab = open_phone()
   button = each("Start", "Resume")
   if button == "Resume" {
-    start(tab)
+    start(tab, by_touch: true)
     tab.tap("Pause")
   }
 
@@ -87,10 +70,9 @@ test "a slow tap on the fastest wall flips on the joint where the finger landed"
   set_time_limit(120s)
   (target, x, y) = each((wall, 150.0, 150.0), (main_button, 40.0, 20.0))
   tab = open_phone()
-  tab.set_frame_rate(20)
   tab.tap("Antioch")
   left = tally(tab)[0] - shapes_in(tab, ".sheet", rows: 6).size
-  start(tab)
+  start(tab, by_touch: true)
   slide_to(tab, right_hinge(tab, rows: 6), rows: 6)
   tab.finger_down(target, x, y)
   wait(300ms)
@@ -103,8 +85,7 @@ test "a tap that wobbles flips on time, while another finger holds Hurry" {
   set_time_limit(120s)
   (target, x, y) = each((wall, 150.0, 150.0), (main_button, 40.0, 20.0))
   tab = open_phone()
-  tab.set_frame_rate(20)
-  start(tab)
+  start(tab, by_touch: true)
   tab.finger_down("Hurry", 20.0, 20.0, finger: 2)
   slide_to(tab, right_hinge(tab))
   tab.finger_down(target, x, y)
@@ -119,7 +100,7 @@ test "a finger that shifts on Hurry, before a tap or during it, doesn't count ag
   (x, y) = each((45.0, 15.0), (20.0, 40.0))
   is_before = each(true, false)
   tab = open_phone()
-  start(tab)
+  start(tab, by_touch: true)
   tab.finger_down("Hurry", 20.0, 15.0, finger: 2)
   if is_before { tab.finger_move("Hurry", x, y, finger: 2) }
   tab.finger_down(wall, 150.0, 150.0)
@@ -131,7 +112,7 @@ test "a finger that shifts on Hurry, before a tap or during it, doesn't count ag
 
 test "a finger that rests holds the sheet for half a second, and makes no flip" {
   tab = open_phone()
-  start(tab)
+  start(tab, by_touch: true)
   landed_at = position(tab)
   tab.finger_down(wall, 150.0, 150.0)
   wait(500ms)
@@ -144,7 +125,7 @@ test "a finger that rests holds the sheet for half a second, and makes no flip" 
 
 test "an interrupted touch makes no flip, and the next tap makes one" {
   tab = open_phone()
-  start(tab)
+  start(tab, by_touch: true)
   tab.finger_down(wall, 150.0, 150.0)
   wait(100ms)
   tab.cancel_touch()
@@ -156,7 +137,7 @@ test "an interrupted touch makes no flip, and the next tap makes one" {
 
 test "a game that's paused under a finger stays paused when it lifts" {
   tab = open_phone()
-  start(tab)
+  start(tab, by_touch: true)
   tab.finger_down(wall, 150.0, 150.0)
   tab.press("escape")
   wait(200ms)
@@ -169,7 +150,7 @@ test "a game that's paused under a finger stays paused when it lifts" {
 test "a game that's started or resumed under a finger slides at once, and the lift doesn't flip" {
   tab = open_phone()
   if each(false, true) {
-    start(tab)
+    start(tab, by_touch: true)
     tab.press("escape")
   }
 
@@ -184,7 +165,7 @@ test "a game that's started or resumed under a finger slides at once, and the li
 
 test "a sheet that's flipped under a finger lands at once, and only once" {
   tab = open_phone()
-  start(tab)
+  start(tab, by_touch: true)
   tab.finger_down(wall, 150.0, 150.0)
   if each(false, true) {
     tab.press("space")
@@ -202,7 +183,7 @@ test "a sheet that's flipped under a finger lands at once, and only once" {
 
 test "a wall that's chosen under a finger still waits for Start when it lifts" {
   tab = open_phone()
-  if each(false, true) { start(tab) }
+  if each(false, true) { start(tab, by_touch: true) }
   tab.finger_down(wall, 150.0, 150.0)
   tab.press_in("Knossos", "enter")
   tab.finger_up()
@@ -211,7 +192,7 @@ test "a wall that's chosen under a finger still waits for Start when it lifts" {
 
 test "a finger that lifts behind a dialog doesn't resume the game, or spoil the next tap" {
   tab = open_phone()
-  start(tab)
+  start(tab, by_touch: true)
   tab.press("space")
   wait(2s)
   tab.press("escape")
@@ -227,7 +208,7 @@ test "a finger that lifts behind a dialog doesn't resume the game, or spoil the 
 test "a finger that lands during a flip is ignored, but one that lands just after it taps" {
   (delay, flips) = each((600ms, 1), (1s, 2))
   tab = open_phone()
-  start(tab)
+  start(tab, by_touch: true)
   tab.press("space")
   wait(delay)
   tab.finger_down(wall, 150.0, 150.0)
@@ -237,7 +218,7 @@ test "a finger that lands during a flip is ignored, but one that lands just afte
   expect tally(tab)[2] == flips
 }
 
-test "the second of two quick taps on a waiting wall doesn't hold the sheet, or flip it" {
+test "the second of two quick taps that start a game doesn't hold the sheet, or flip it" {
   tab = open_phone()
   tab.tap(wall)
   wait(200ms)
@@ -258,7 +239,7 @@ fn swipe_from_button(tab: BrowserTab) {
 test "a swipe from Flip scrolls the page, and lays no tiles" {
   set_time_limit(120s)
   tab = open_phone(width: 390, height: 664)
-  start(tab)
+  start(tab, by_touch: true)
   slide_to(tab, right_hinge(tab) + 1)
   top = tab.bounding_box(wall).y
   swipe_from_button(tab)
@@ -271,7 +252,7 @@ test "a finger on Flip and one on the wall lay no tiles, whichever lands or lift
   (first, second) = each((main_button, wall), (wall, main_button))
   first_up = each(1, 2)
   tab = open_phone(width: 390, height: 664)
-  start(tab)
+  start(tab, by_touch: true)
   slide_to(tab, right_hinge(tab) + 1)
   tab.finger_down(first, 150.0, 30.0)
   wait(40ms)
@@ -286,7 +267,7 @@ test "a swipe from Start, Resume or Let it set leaves that button saying what it
   tab = open_phone(width: 390, height: 664)
   button = each("Start", "Resume", "Let it set")
   if button == "Resume" {
-    start(tab)
+    start(tab, by_touch: true)
     tab.tap("Pause")
   } else if button == "Let it set" {
     _ = lay_scraps(tab)
@@ -298,16 +279,12 @@ test "a swipe from Start, Resume or Let it set leaves that button saying what it
   expect tab.texts(main_button) == [button]
 }
 
-fn lay_a_sheet(tab: BrowserTab) {
-  flip_at(tab, right_hinge(tab))
-  wait(2s)
-}
-
 test "a peel calls off a tap on the wall, and a swipe that starts on Peel spends none" {
   set_time_limit(120s)
   tab = open_phone()
-  start(tab)
-  lay_a_sheet(tab)
+  start(tab, by_touch: true)
+  lay_sheets(tab, 1)
+  wait(2s)
   tab.finger_down(wall, 150.0, 150.0)
   wait(100ms)
   if each(true, false) {
@@ -320,7 +297,8 @@ test "a peel calls off a tap on the wall, and a swipe that starts on Peel spends
   tab.finger_up()
   expect (speed(tab), tally(tab)) == (3.0, [108, 0, 1])
 
-  lay_a_sheet(tab)
+  lay_sheets(tab, 1)
+  wait(2s)
   tab.finger_down(peel_button, 20.0, 20.0)
   tab.finger_move(peel_button, 20.0, -140.0)
   tab.finger_up()
@@ -331,8 +309,9 @@ test "a peel calls off a tap on the wall, and a swipe that starts on Peel spends
 test "a tap on Peel spends one peel and a swipe none, even while another finger holds Hurry" {
   set_time_limit(120s)
   tab = open_phone()
-  start(tab)
-  lay_a_sheet(tab)
+  start(tab, by_touch: true)
+  lay_sheets(tab, 1)
+  wait(2s)
   if each(false, true) { tab.finger_down("Hurry", 20.0, 20.0, finger: 2) }
   is_swipe = each(false, true)
   tab.finger_down(peel_button, 20.0, 40.0)
@@ -368,9 +347,8 @@ test "a mouse that goes down on Flip at the right joint and stays down lays the 
 test "a finger that's on Flip as the verdict takes its place doesn't spoil the next wall's taps" {
   set_time_limit(240s)
   tab = open_phone()
-  start(tab)
-  for _ in 0..3 { flip_at(tab, right_hinge(tab)) }
-
+  start(tab, by_touch: true)
+  lay_sheets(tab, 3)
   slide_to(tab, right_hinge(tab))
   tab.press("space")
   wait(600ms)
@@ -379,7 +357,7 @@ test "a finger that's on Flip as the verdict takes its place doesn't spoil the n
   tab.finger_up()
   wait(1s)
   tab.tap("Play again")
-  start(tab)
+  start(tab, by_touch: true)
   tab.tap(wall)
   wait(1s)
   expect tally(tab)[2] == 1
@@ -449,7 +427,7 @@ fn gesture(tab: BrowserTab, first: Spot, steps: [Step], is_playing: Bool) -> Boo
   is_tap
 }
 
-type State = waiting | playing | paused
+type State = ready | playing | paused
 type Steps = List<Step> where it.size <= 6
 
 test "of all gestures only a tap acts, and none leaves the sheet held or spoils the next tap" (
@@ -459,7 +437,7 @@ test "of all gestures only a tap acts, and none leaves the sheet held or spoils 
 ) {
   set_time_limit(240s)
   tab = open_phone()
-  if state != :waiting { start(tab) }
+  if state != :ready { start(tab, by_touch: true) }
   if state == :paused { tab.press("escape") }
 
   is_tap = gesture(tab, first, steps, state == :playing)
@@ -475,7 +453,7 @@ test "of all gestures only a tap acts, and none leaves the sheet held or spoils 
 
 test "two fingers on Resume are no tap" {
   tab = open_phone()
-  start(tab)
+  start(tab, by_touch: true)
   tab.press("escape")
   expect not gesture(tab, :on_button, [:land(:on_button)], false)
   expect tab.is_visible("Resume")

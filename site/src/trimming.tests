@@ -10,16 +10,13 @@ with test_tabs, Speaker = Earplugs {}
 
 type Side = front | back
 
-// Cuts a wall afresh until its first sheet has its straight side there, and starts it.
-fn started(wall: Str, straight: Side, rows: Int = 4) -> BrowserTab {
+// Cuts a wall afresh until its first sheet has its straight side there.
+fn open_cut(wall: Str, straight: Side, rows: Int = 4) -> BrowserTab {
   tab = open_tab("/")
   for _ in 0..30 {
     tab.click(wall)
     all = depths(tab, rows: rows)
-    if (all.count(depth => depth == all[0]) == rows) == (straight == :front) {
-      start(tab)
-      return tab
-    }
+    if (all.count(depth => depth == all[0]) == rows) == (straight == :front) { return tab }
   }
 
   panic("no cut has that side straight")
@@ -32,7 +29,8 @@ fn sheet(tab: BrowserTab, rows: Int = 4) -> (Int, List<Int>) {
 
 test "scraps from the back of a sheet move up to its edge, and stick just in front of the joint" {
   set_time_limit(120s)
-  tab = started("Ostia", :back)
+  tab = open_cut("Ostia", :back)
+  start(tab)
   right = right_hinge(tab)
   flip_at(tab, right + 1)
   expect tab.texts(role(:status)) == ["23 tiles stuck, {tally(tab)[1]} wrong. 4 ride back."]
@@ -50,7 +48,8 @@ test "scraps from the back of a sheet move up to its edge, and stick just in fro
 
 test "blank columns between tiles stay, and each flip that sticks a tile trims again" {
   set_time_limit(120s)
-  tab = started("Ostia", :front)
+  tab = open_cut("Ostia", :front)
+  start(tab)
   right = flip_late(tab) - 1
   scraps: List<(Int, List<Int>)> = [(6, [0, 2, 4, 5]), (4, [0, 2, 3]), (2, [0, 1]), (1, [0])]
   for flips, wanted in scraps {
@@ -62,7 +61,8 @@ test "blank columns between tiles stay, and each flip that sticks a tile trims a
 
 test "an early flip trims the blank paper behind the tiles" {
   straight = each(Side.front, :back)
-  tab = started("Ostia", straight)
+  tab = open_cut("Ostia", straight)
+  start(tab)
   flip_at(tab, right_hinge(tab) - 1)
   expect tally(tab)[0] == 85 and tab.has_text(role(:status), "4 ride back.")
   expect sheet(tab) == if straight == :front { (1, [0, 0, 0, 0]) } else { (6, [0, 1, 3, 5]) }
@@ -70,7 +70,8 @@ test "an early flip trims the blank paper behind the tiles" {
 
 test "a flip that finds no room leaves a new sheet its blank paper" {
   set_time_limit(120s)
-  tab = started("Pompeii", each(Side.front, :back), rows: 5)
+  tab = open_cut("Pompeii", each(Side.front, :back), rows: 5)
+  start(tab)
   first = right_hinge(tab, rows: 5)
   flip_at(tab, first, rows: 5)
   second = sheet(tab, rows: 5)
@@ -85,7 +86,8 @@ test "a flip that finds no room leaves a new sheet its blank paper" {
 test "the paper that was dealt in front is trimmed too, and the guide follows the tiles" {
   set_time_limit(120s)
   straight = each(Side.front, :back)
-  tab = started("Pompeii", straight, rows: 5)
+  tab = open_cut("Pompeii", straight, rows: 5)
+  start(tab)
   tab.click("Slow and guided")
   early = right_hinge(tab, rows: 5) - 1
   flip_at(tab, early, rows: 5)
@@ -105,7 +107,8 @@ test "the paper that was dealt in front is trimmed too, and the guide follows th
 }
 
 test "a sheet isn't trimmed until its flip has ended" {
-  tab = started("Ostia", :back)
+  tab = open_cut("Ostia", :back)
+  start(tab)
   slide_to(tab, right_hinge(tab) + 1)
   tab.press("space")
   wait(400ms)
@@ -121,7 +124,8 @@ test "a sheet isn't trimmed until its flip has ended" {
 
 test "Antioch's sheets all come with their blank paper, and still earn Sure hand" {
   set_time_limit(120s)
-  tab = started("Antioch", :front, rows: 6)
+  tab = open_cut("Antioch", :front, rows: 6)
+  start(tab)
   for _ in 0..8 {
     expect depths(tab, rows: 6)[0] is 1..=3
     flip_at(tab, right_hinge(tab, rows: 6), rows: 6)
@@ -133,7 +137,8 @@ test "Antioch's sheets all come with their blank paper, and still earn Sure hand
 
 test "a peel brings back the paper that was dealt, and the border can still be made perfect" {
   set_time_limit(120s)
-  tab = started("Pompeii", :back, rows: 5)
+  tab = open_cut("Pompeii", :back, rows: 5)
+  start(tab)
   dealt = sheet(tab, rows: 5)
   flip_at(tab, right_hinge(tab, rows: 5) + 1, rows: 5)
   expect paper_width(tab, rows: 5) == 1
@@ -146,7 +151,8 @@ test "a peel brings back the paper that was dealt, and the border can still be m
 test "a peel undoes only its own flip's trim, even once the next sheet has come" {
   set_time_limit(120s)
   flips = each(1, 4)
-  tab = started("Ostia", :front)
+  tab = open_cut("Ostia", :front)
+  start(tab)
   right = flip_late(tab) - 1
   for _ in 0..flips { flip_at(tab, right) }
 
@@ -164,7 +170,8 @@ fn shading(tab: BrowserTab) -> List<List<Int>> {
 }
 
 test "a trim leaves each tile its shade" {
-  tab = started("Ostia", each(Side.front, :back))
+  tab = open_cut("Ostia", each(Side.front, :back))
+  start(tab)
   slide_to(tab, right_hinge(tab) + 1)
   tab.press("space")
   wait(400ms)

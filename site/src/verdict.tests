@@ -1,6 +1,8 @@
 import test_tabs { BrowserTab, css, open_tab, role, wait }
-import ./eyes { grid, ostia_design, shapes_in, shapes_of }
-import ./player { Earplugs, flip_at, play_blindly, play_perfectly, right_hinge, tally }
+import ./eyes { grid, ostia_design, shapes_in, shapes_of, wrong_at_ostia }
+import ./player {
+  Earplugs, flip_at, lay_sheets, play_blindly, play_perfectly, right_hinge, start, tally, wall,
+}
 import ./sound { Speaker }
 
 with test_tabs, Speaker = Earplugs {}
@@ -15,7 +17,7 @@ test "four well-timed flips make Ostia's design, and lead on to the next wall" {
   expect tab.texts(css(".verdict .sure-hand")) == ["Sure hand"]
 
   tab.press("space")
-  tab.click(css(".stage"))
+  tab.click(wall)
   expect tab.is_visible("Flawless!")
   tab.click("On to Knossos")
   expect tab.is_visible("Chevrons") and tab.is_focused("Start")
@@ -31,7 +33,7 @@ test "a botched border is full, keeps all of its tiles, and shows each wrong one
     expect letters.bytes.sorted() == ostia_design()[row].bytes.sorted()
   }
 
-  wrong = laid.filter(tile => Char(ostia_design()[tile.row][tile.column]) != tile.letter)
+  wrong = wrong_at_ostia(laid)
   crosses = shapes_of(tab, css(".mistakes .over"), 'x', 4)
   expect crosses.map(cross => (cross.row, cross.column))
     == wrong.map(tile => (tile.row, tile.column))
@@ -50,18 +52,12 @@ test "a botched border is full, keeps all of its tiles, and shows each wrong one
   expect tally(tab) == [108, 0, 0]
 }
 
-// This returns about a fifth of a second after the verdict appears.
-fn just_finish(tab: BrowserTab) {
-  tab.set_frame_rate(20)
-  tab.click("Start")
-  for _ in 0..4 { flip_at(tab, right_hinge(tab)) }
-}
-
 test "one click too many where Flip was doesn't clear the finished border away" {
   set_time_limit(240s)
   tab = open_tab("/")
   tab.resize(1280, 720)
-  just_finish(tab)
+  start(tab)
+  lay_sheets(tab, 4)
 
   // The pointer hasn't moved since it pressed Start.
   tab.pointer_down()
@@ -72,7 +68,8 @@ test "one click too many where Flip was doesn't clear the finished border away" 
 test "no control clears a border that has only just been finished" {
   set_time_limit(120s)
   tab = open_tab("/")
-  just_finish(tab)
+  start(tab)
+  lay_sheets(tab, 4)
 
   // The screen gives each control's name, and then any text that differs from it, and its state.
   controls =

@@ -2,7 +2,8 @@
 import test_tabs { BrowserTab, css, open_blank_tab, open_tab, role, wait }
 import ./eyes { shapes_in }
 import ./player {
-  Earplugs, aim, flip_at, lay_scraps, leave_scraps, peel_button, peels_left, slide_to, speed, tally,
+  Earplugs, aim, flip_at, lay_scraps, leave_scraps, open_phone, peel_button, peels_left, slide_to,
+  speed, tally, wall,
 }
 import ./sound { Speaker }
 
@@ -67,7 +68,7 @@ test "each press that would have flipped sets a waiting border, but not in the f
   for is_early in [true, false] {
     wait(600ms)
     match way {
-      0 => tab.click(css(".stage"))
+      0 => tab.click(wall)
       1 => tab.click("Let it set")
       2 => tab.press("enter")
       else => tab.press_in("Mute", "space")
@@ -99,10 +100,7 @@ test "a peel in the first second resumes play at once, and without a hurry" {
 
 test "a tap on Let it set doesn't also work the switch that comes up under the finger" {
   set_time_limit(240s)
-  tab = open_blank_tab()
-  tab.add_touch_screen()
-  tab.resize(320, 568)
-  tab.visit("/")
+  tab = open_phone()
   _ = lay_scraps(tab)
   wait(1s)
   finger = tab.bounding_box("Let it set").y + 48.0
