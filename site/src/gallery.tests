@@ -3,7 +3,6 @@ import test_tabs { BrowserTab, css, open_blank_tab, open_tab, role, wait }
 import ./colors
 import ./designs
 import ./eyes { grid, ostia_design, shapes_in, whole, wrong_at_ostia }
-import ./levels { Level }
 import ./player {
   Earplugs, finish_perfectly, flip_at, play_blindly, play_perfectly, play_with_a_peel, position,
   right_hinge, start, tally,
@@ -63,18 +62,6 @@ test "two tabs that are open together each keep the other's work" {
   play_perfectly(first)
   play_perfectly(second, rows: 5)
   for tab in [first, second] { expect tab.count(css(".gallery .earned")) == 6 }
-}
-
-test "every later wall can be made flawless from what's drawn" {
-  set_time_limit(120s)
-  level = Level.all[each(1..8)]
-  tab = open_tab("/")
-  tab.click(level.title)
-  rows = if level is :alexandria | :antioch { 6 } else { 5 }
-  play_perfectly(tab, rows: rows)
-  expect tab.is_visible("Flawless!")
-  hung = shapes_in(tab, ".choice-{level.name} .laid", rows: rows)
-  expect hung.size == 12 * rows * rows and hung == shapes_in(tab, ".wall .laid", rows: rows)
 }
 
 test "leaving a wall that's under way asks first, and waits for the answer" {

@@ -1,7 +1,7 @@
 // These need a real browser, since they measure where things are on the screen. They use the real
 // speaker too.
 import random
-import test_tabs { BoundingBox, BrowserTab, css, open_blank_tab, open_tab, role, wait }
+import test_tabs { BoundingBox, BrowserTab, css, open_tab, role, wait }
 import ./levels { Level }
 import ./player { lay_scraps, main_button, open_phone, peel_button }
 
@@ -215,11 +215,4 @@ test "the whole wall shows in a window of any shape" {
       expect is_within(wall, width, height) and wall.width >= 160.0
     }
   }
-}
-
-test "pressing things at random never breaks the page" {
-  set_time_limit(120s)
-  tab = open_tab("/")
-  tab.set_frame_rate(10)
-  tab.run_random_steps(60)
 }

@@ -2,8 +2,8 @@
 import test_tabs { BrowserTab, css, open_tab, role, wait }
 import ./eyes { Seen, shapes_in }
 import ./player {
-  Earplugs, finish_blindly, finish_perfectly, flip_at, flip_late, main_button, peel_button,
-  peels_left, position, right_hinge, slide_to, speed, start, tally, wall,
+  Earplugs, finish_blindly, finish_perfectly, flip_at, flip_late, lay_sheets, main_button,
+  open_phone, peel_button, peels_left, position, right_hinge, slide_to, speed, start, tally, wall,
 }
 import ./sound { Speaker }
 
@@ -213,4 +213,46 @@ test "a game has three peels, and the next game has three more" {
   expect tab.has_text(role(:status), "in {flips} flips and 3 peels.")
   tab.click("Play again")
   expect peels_left(tab) == 3
+}
+
+test "a peel calls off a tap on the wall, and a swipe that starts on Peel spends none" {
+  set_time_limit(120s)
+  tab = open_phone()
+  start(tab, by_touch: true)
+  lay_sheets(tab, 1)
+  wait(2s)
+  tab.finger_down(wall, 150.0, 150.0)
+  wait(100ms)
+  if each(true, false) {
+    tab.press("backspace")
+  } else {
+    tab.finger_down(peel_button, 20.0, 20.0, finger: 2)
+    tab.finger_up(finger: 2)
+  }
+
+  tab.finger_up()
+  expect (speed(tab), tally(tab)) == (3.0, [108, 0, 1])
+
+  lay_sheets(tab, 1)
+  wait(2s)
+  tab.finger_down(peel_button, 20.0, 20.0)
+  tab.finger_move(peel_button, 20.0, -140.0)
+  tab.finger_up()
+  wait(1s)
+  expect tally(tab) == [81, 0, 2] and peels_left(tab) == 2
+}
+
+test "a tap on Peel spends one peel and a swipe none, even while another finger holds Hurry" {
+  set_time_limit(120s)
+  tab = open_phone()
+  start(tab, by_touch: true)
+  lay_sheets(tab, 1)
+  wait(2s)
+  if each(false, true) { tab.finger_down("Hurry", 20.0, 20.0, finger: 2) }
+  is_swipe = each(false, true)
+  tab.finger_down(peel_button, 20.0, 40.0)
+  if is_swipe { tab.finger_move(peel_button, 20.0, 10.0) }
+  tab.finger_up()
+  wait(1s)
+  expect (tally(tab), peels_left(tab)) == if is_swipe { ([81, 0, 1], 3) } else { ([108, 0, 1], 2) }
 }

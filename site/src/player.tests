@@ -1,5 +1,5 @@
 // Plays the game in a tab, knowing only what's drawn there.
-import test_tabs { BrowserTab, css, open_blank_tab, open_tab, role, wait }
+import test_tabs { BrowserTab, css, open_blank_tab, role, wait }
 import ./eyes { Seen, number, shapes_in }
 import ./sound { Speaker }
 import ./tunes { Note }

@@ -1,8 +1,6 @@
-import test_tabs { BrowserTab, css, open_tab, role, wait }
+import test_tabs { css, open_tab, role, wait }
 import ./eyes { grid, ostia_design, shapes_in, shapes_of, wrong_at_ostia }
-import ./player {
-  Earplugs, flip_at, lay_sheets, play_blindly, play_perfectly, right_hinge, start, tally, wall,
-}
+import ./player { Earplugs, lay_sheets, play_blindly, play_perfectly, start, tally, wall }
 import ./sound { Speaker }
 
 with test_tabs, Speaker = Earplugs {}

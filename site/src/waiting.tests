@@ -1,5 +1,5 @@
 // A border whose last flip laid a wrong tile, and that waits to be peeled or to set.
-import test_tabs { BrowserTab, css, open_blank_tab, open_tab, role, wait }
+import test_tabs { css, open_tab, role, wait }
 import ./eyes { shapes_in }
 import ./player {
   Earplugs, aim, flip_at, lay_scraps, leave_scraps, open_phone, peel_button, peels_left, slide_to,

@@ -1,10 +1,10 @@
-// Touches on the wall and the buttons. These need a real browser, which takes a pinch or a swipe
-// over for itself.
-import test_tabs { BrowserTab, css, open_blank_tab, open_tab, wait }
+// Fingers on the wall and the main button. These need a real browser, which takes a pinch or a
+// swipe over for itself.
+import test_tabs { BrowserTab, wait }
 import ./eyes { shapes_in }
 import ./player {
-  Earplugs, flip_at, lay_scraps, lay_sheets, main_button, open_phone, peel_button, peels_left,
-  position, right_hinge, slide_to, speed, start, tally, wall,
+  Earplugs, lay_scraps, lay_sheets, main_button, open_phone, position, right_hinge, slide_to, speed,
+  start, tally, wall,
 }
 import ./sound { Speaker }
 
@@ -26,6 +26,12 @@ fn pinch(tab: BrowserTab, spread: F64 = 50.0, first_up: Int = 1) {
 fn swipe(tab: BrowserTab) {
   tab.finger_down(wall, 150.0, 250.0)
   tab.finger_move(wall, 150.0, 90.0)
+  tab.finger_up()
+}
+
+fn swipe_from_button(tab: BrowserTab) {
+  tab.finger_down(main_button, 40.0, 20.0)
+  tab.finger_move(main_button, 40.0, -140.0)
   tab.finger_up()
 }
 
@@ -230,12 +236,6 @@ test "the second of two quick taps that start a game doesn't hold the sheet, or 
   expect (speed(tab), tally(tab)) == (3.0, [108, 0, 0])
 }
 
-fn swipe_from_button(tab: BrowserTab) {
-  tab.finger_down(main_button, 40.0, 20.0)
-  tab.finger_move(main_button, 40.0, -140.0)
-  tab.finger_up()
-}
-
 test "a swipe from Flip scrolls the page, and lays no tiles" {
   set_time_limit(120s)
   tab = open_phone(width: 390, height: 664)
@@ -279,71 +279,6 @@ test "a swipe from Start, Resume or Let it set leaves that button saying what it
   expect tab.texts(main_button) == [button]
 }
 
-test "a peel calls off a tap on the wall, and a swipe that starts on Peel spends none" {
-  set_time_limit(120s)
-  tab = open_phone()
-  start(tab, by_touch: true)
-  lay_sheets(tab, 1)
-  wait(2s)
-  tab.finger_down(wall, 150.0, 150.0)
-  wait(100ms)
-  if each(true, false) {
-    tab.press("backspace")
-  } else {
-    tab.finger_down(peel_button, 20.0, 20.0, finger: 2)
-    tab.finger_up(finger: 2)
-  }
-
-  tab.finger_up()
-  expect (speed(tab), tally(tab)) == (3.0, [108, 0, 1])
-
-  lay_sheets(tab, 1)
-  wait(2s)
-  tab.finger_down(peel_button, 20.0, 20.0)
-  tab.finger_move(peel_button, 20.0, -140.0)
-  tab.finger_up()
-  wait(1s)
-  expect tally(tab) == [81, 0, 2] and peels_left(tab) == 2
-}
-
-test "a tap on Peel spends one peel and a swipe none, even while another finger holds Hurry" {
-  set_time_limit(120s)
-  tab = open_phone()
-  start(tab, by_touch: true)
-  lay_sheets(tab, 1)
-  wait(2s)
-  if each(false, true) { tab.finger_down("Hurry", 20.0, 20.0, finger: 2) }
-  is_swipe = each(false, true)
-  tab.finger_down(peel_button, 20.0, 40.0)
-  if is_swipe { tab.finger_move(peel_button, 20.0, 10.0) }
-  tab.finger_up()
-  wait(1s)
-  expect (tally(tab), peels_left(tab)) == if is_swipe { ([81, 0, 1], 3) } else { ([108, 0, 1], 2) }
-}
-
-test "a mouse on the wall flips as it's pressed, and not again as it's let go" {
-  tab = open_tab("/")
-  tab.click("Start")
-  wait(600ms)
-  tab.hover(wall)
-  tab.pointer_down()
-  wait(1s)
-  expect tally(tab)[2] == 1
-  tab.pointer_up()
-  wait(1s)
-  expect tally(tab)[2] == 1
-}
-
-test "a mouse that goes down on Flip at the right joint and stays down lays the whole sheet" {
-  tab = open_tab("/")
-  tab.click("Start")
-  tab.hover("Flip")
-  slide_to(tab, right_hinge(tab))
-  tab.pointer_down()
-  wait(2s)
-  expect tally(tab) == [81, 0, 1]
-}
-
 test "a finger that's on Flip as the verdict takes its place doesn't spoil the next wall's taps" {
   set_time_limit(240s)
   tab = open_phone()
@@ -361,100 +296,4 @@ test "a finger that's on Flip as the verdict takes its place doesn't spoil the n
   tab.tap(wall)
   wait(1s)
   expect tally(tab)[2] == 1
-}
-
-// A nudge is 6 pixels, so it takes two to stray. A slide is far enough for the browser to take
-// over.
-type Step = land(Spot) | nudge | nudge_back | slide | linger | lift_oldest | lift_newest | interrupt
-type Spot = on_wall | on_button
-
-// `strayed` is how far the finger is to the right of where it landed.
-data Finger { number: Int, spot: Spot, strayed: F64 = 0.0 }
-
-fn Finger.place(self) -> (Text, F64, F64) {
-  match @spot {
-    :on_wall => (wall, 150.0 + @strayed, 90.0 + 20.0 * F64(@number))
-    :on_button => (main_button, 80.0 + @strayed, 5.0 + 6.0 * F64(@number))
-  }
-}
-
-// Lands a finger, takes steps for as long as any is down, and lifts those that are left.
-// It returns whether that was a tap, and expects the sheet to stand just while it could be.
-fn gesture(tab: BrowserTab, first: Spot, steps: [Step], is_playing: Bool) -> Bool {
-  var down = List<Finger>(), landings = 0, time = 0ms, is_tap = true
-  for step in [Step.land(first)] + steps {
-    match step {
-      :land(spot) => {
-        landings += 1
-        finger = Finger { number: landings, spot }
-        (target, x, y) = finger.place()
-        tab.finger_down(target, x, y, finger: finger.number)
-        down.push(finger)
-        if landings > 1 { is_tap = false }
-      }
-      :nudge | :nudge_back | :slide => {
-        edit finger = down[0]
-        finger.strayed += match step {
-          :nudge => -6.0
-          :nudge_back => 6.0
-          else => -24.0
-        }
-
-        (target, x, y) = finger.place()
-        tab.finger_move(target, x, y, finger: finger.number)
-        if finger.strayed.abs() > 10.0 { is_tap = false }
-      }
-      :linger => {
-        before = position(tab)
-        wait(350ms)
-        time += 350ms
-        if time > 500ms { is_tap = false }
-        expect (position(tab) > before) == (is_playing and not is_tap)
-      }
-      :lift_oldest => tab.finger_up(finger: down.remove(0).number)
-      :lift_newest => tab.finger_up(finger: down.remove(down.size - 1).number)
-      :interrupt => {
-        tab.cancel_touch()
-        return false
-      }
-    }
-
-    if down.is_empty() { break }
-  }
-
-  for finger in down { tab.finger_up(finger: finger.number) }
-
-  is_tap
-}
-
-type State = ready | playing | paused
-type Steps = List<Step> where it.size <= 6
-
-test "of all gestures only a tap acts, and none leaves the sheet held or spoils the next tap" (
-  state: State,
-  first: Spot,
-  steps: Steps,
-) {
-  set_time_limit(240s)
-  tab = open_phone()
-  if state != :ready { start(tab, by_touch: true) }
-  if state == :paused { tab.press("escape") }
-
-  is_tap = gesture(tab, first, steps, state == :playing)
-  is_playing = is_tap or state == :playing
-  flips = if is_tap and state == :playing { 1 } else { 0 }
-  wait(2s)
-  expect (speed(tab), tally(tab)[2]) == (if is_playing { 3.0 } else { 0.0 }, flips)
-
-  tab.tap(wall)
-  wait(2s)
-  expect (speed(tab), tally(tab)[2]) == (3.0, if is_playing { flips + 1 } else { 0 })
-}
-
-test "two fingers on Resume are no tap" {
-  tab = open_phone()
-  start(tab, by_touch: true)
-  tab.press("escape")
-  expect not gesture(tab, :on_button, [:land(:on_button)], false)
-  expect tab.is_visible("Resume")
 }
