@@ -1,6 +1,8 @@
-import test_tabs { open_tab, wait }
+// Leaving a wall that's under way, for another wall or another page.
+import test_tabs { open_tab, role, wait }
 import ./eyes { shapes_in }
-import ./player { Earplugs, flip_at, right_hinge, slide_to }
+import ./player { Earplugs, flip_at, position, right_hinge, slide_to, tally }
+import ./sound { Speaker }
 
 with test_tabs, Speaker = Earplugs {}
 
@@ -35,4 +37,28 @@ test "at each step of a game, leaving asks exactly when laid tiles would be lost
   tab.reload()
   is_lost = laid != dealt and laid != shapes_in(tab, ".choice-ostia .laid")
   expect tab.browser_messages().has("Leave site?") == is_lost
+}
+
+test "leaving a wall that's under way asks first, and waits for the answer" {
+  tab = open_tab("/")
+  tab.click("Start")
+  flip_at(tab, right_hinge(tab))
+  tab.click("Athens")
+  tab.click("Keep working")
+  expect tab.is_visible("Resume") and tally(tab) == [81, 0, 1]
+
+  tab.click("Start over")
+  tab.click("Chip them out")
+  expect tab.is_focused("Start") and tally(tab) == [108, 0, 0] and position(tab) == 0.0
+}
+
+test "a flip that's in midair doesn't land on the next wall" {
+  tab = open_tab("/")
+  tab.click("Start")
+  wait(1s)
+  tab.press("space")
+  tab.click("Knossos")
+  tab.press("space")
+  wait(2s)
+  expect tab.is_visible(role(:button, "Flip")) and tally(tab) == [170, 0, 0]
 }
