@@ -3,69 +3,14 @@
 import random
 import test_tabs { BoundingBox, BrowserTab, css, open_tab, role, wait }
 import ./levels { Level }
-import ./player { lay_scraps, main_button, open_phone, peel_button }
+import ./player { lay_scraps, main_button, open_phone }
 
 with test_tabs
 
-// An element's left, top, right and bottom, in the picture's units from the center of the wall.
-fn bounds(tab: BrowserTab, selector: Str) -> (F64, F64, F64, F64) {
-  wall = tab.bounding_box(css(".wall"))
-  box = tab.bounding_box(css(selector))
-  scale = 1000.0 / wall.width
-  (left, top) = ((box.x - wall.x) * scale - 500.0, (box.y - wall.y) * scale - 500.0)
-  (left, top, left + box.width * scale, top + box.height * scale)
-}
-
-test "a quarter of the way around, a flip reflects the paper from above the center to below it" {
-  tab = open_tab("/")
-  tab.set_frame_rate(20)
-  tab.click("Start")
-  wait(4s)
-  tab.press("space")
-  wait(300ms)
-  (left, top, right, bottom) = bounds(tab, ".sheet .paper.back")
-
-  // The paper reaches from radius 242 to 480, and is 70.4 degrees wide.
-  expect top.abs() < 4.0 and (right - 480.0).abs() < 4.0
-  expect (left - 81.0).abs() < 4.0 and (bottom - 452.0).abs() < 4.0
-}
-
-test "the wall and the button fit the window together, even while the sheet is turned" {
-  tab = open_tab("/")
-  (width, height) = each((360, 700), (844, 390), (1280, 720))
-  tab.resize(width, height)
-  tab.set_frame_rate(10)
-  tab.click("Start")
-  wait(2s)
-  expect not tab.overflows_horizontally(css("html"))
-  for part in [css(".wall"), "Flip"] { expect is_within(tab.bounding_box(part), width, height) }
-}
+const play_buttons = css(".controls button")
 
 fn is_within(box: BoundingBox, width: Int, height: Int) -> Bool {
   0.0 <= box.x <= F64(width) - box.width and 0.0 <= box.y <= F64(height) - box.height
-}
-
-test "the wall and all four buttons show on the smallest phone, and stay put as tiles are laid" {
-  set_time_limit(120s)
-  tab = open_phone(width: 320, height: 568)
-  tab.tap(Level.all[each(0..8)].title)
-  tab.press("space")
-  wait(1s)
-
-  targets = ["Flip", "Hurry", peel_button, "Pause"]
-  buttons = targets.map(target => tab.bounding_box(target))
-  expect is_within(tab.bounding_box(css(".wall")), 320, 568)
-  for box in buttons {
-    expect is_within(box, 320, 568) and min(box.width, box.height) >= 44.0
-  }
-
-  expect buttons[1..].all(box => box.width < buttons[0].width)
-
-  for key in ["space", "backspace"] {
-    tab.press(key)
-    wait(2s)
-    expect targets.map(target => tab.bounding_box(target)) == buttons
-  }
 }
 
 fn expect_wall_shows(tab: BrowserTab, width: Int, height: Int) {
@@ -75,11 +20,40 @@ fn expect_wall_shows(tab: BrowserTab, width: Int, height: Int) {
 
 fn expect_all_shows(tab: BrowserTab, width: Int, height: Int) {
   expect_wall_shows(tab, width, height)
-  buttons = tab.bounding_boxes(css(".controls button"))
+  buttons = tab.bounding_boxes(play_buttons)
   main = tab.bounding_box(main_button)
   expect buttons.size == 4 and buttons.count(box => box.width < main.width) == 3
   for box in buttons {
     expect is_within(box, width, height) and min(box.width, box.height) >= 44.0
+  }
+}
+
+test "a window that's resized shows it all, and doesn't scroll sideways as the sheet turns" {
+  set_time_limit(120s)
+  (width, height) = each((360, 700), (568, 320), (844, 390), (1280, 720))
+  tab = open_tab("/")
+  tab.resize(width, height)
+  expect_all_shows(tab, width, height)
+  tab.set_frame_rate(10)
+  tab.click("Start")
+  wait(2s)
+  expect_all_shows(tab, width, height)
+  expect not tab.overflows_horizontally(css("html"))
+}
+
+test "on the smallest phone, each wall's buttons stay put as tiles are laid and peeled" {
+  set_time_limit(120s)
+  tab = open_phone(width: 320, height: 568)
+  tab.tap(Level.all[each(0..8)].title)
+  tab.press("space")
+  wait(1s)
+  expect_all_shows(tab, 320, 568)
+
+  buttons = tab.bounding_boxes(play_buttons)
+  for key in ["space", "backspace"] {
+    tab.press(key)
+    wait(2s)
+    expect tab.bounding_boxes(play_buttons) == buttons
   }
 }
 
@@ -198,12 +172,6 @@ test "the notice of a failed save hides neither the wall nor the buttons" {
   expect not tab.bounding_boxes(css(".wall .frame, .controls")).any(box => box.overlaps(notice))
 }
 
-test "the whole wall shows on a small phone that's held sideways" {
-  tab = open_tab("/")
-  tab.resize(568, 320)
-  expect is_within(tab.bounding_box(css(".wall")), 568, 320)
-}
-
 test "the whole wall shows in a window of any shape" {
   set_time_limit(120s)
   tab = open_tab("/")
@@ -215,4 +183,42 @@ test "the whole wall shows in a window of any shape" {
       expect is_within(wall, width, height) and wall.width >= 160.0
     }
   }
+}
+
+test "the wall's picture takes the room that each kind of window leaves it" {
+  set_time_limit(120s)
+  (width, height, across) = each(
+    (320, 550, 286.0),
+    (560, 320, 256.0),
+    (390, 844, 374.0),
+    (700, 700, 406.0),
+    (900, 600, 448.0),
+    (1280, 800, 768.0),
+    (800, 1200, 696.0),
+  )
+  tab = open_phone(width: width, height: height)
+  expect tab.bounding_box(css(".wall")).width.round() == across
+}
+
+// An element's left, top, right and bottom, in the picture's units from the center of the wall.
+fn bounds(tab: BrowserTab, selector: Str) -> (F64, F64, F64, F64) {
+  wall = tab.bounding_box(css(".wall"))
+  box = tab.bounding_box(css(selector))
+  scale = 1000.0 / wall.width
+  (left, top) = ((box.x - wall.x) * scale - 500.0, (box.y - wall.y) * scale - 500.0)
+  (left, top, left + box.width * scale, top + box.height * scale)
+}
+
+test "a quarter of the way around, a flip reflects the paper from above the center to below it" {
+  tab = open_tab("/")
+  tab.set_frame_rate(20)
+  tab.click("Start")
+  wait(4s)
+  tab.press("space")
+  wait(300ms)
+  (left, top, right, bottom) = bounds(tab, ".sheet .paper.back")
+
+  // The paper reaches from radius 242 to 480, and is 70.4 degrees wide.
+  expect top.abs() < 4.0 and (right - 480.0).abs() < 4.0
+  expect (left - 81.0).abs() < 4.0 and (bottom - 452.0).abs() < 4.0
 }
