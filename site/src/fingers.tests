@@ -297,3 +297,25 @@ test "a finger that's on Flip as the verdict takes its place doesn't spoil the n
   wait(1s)
   expect tally(tab)[2] == 1
 }
+
+test "a finger that stays on the wall from one game into the next still counts against a tap" {
+  set_time_limit(240s)
+  tab = open_phone(width: 390, height: 664)
+  start(tab, by_touch: true)
+  lay_sheets(tab, 3)
+  slide_to(tab, right_hinge(tab))
+  tab.press("space")
+  wait(400ms)
+  tab.finger_down(wall, 150.0, 150.0)
+  wait(2s)
+  expect tab.is_visible("Flawless!")
+  tab.press_in("Play again", "enter")
+
+  tab.finger_down(main_button, 40.0, 20.0, finger: 2)
+  tab.finger_up(finger: 2)
+  expect tab.texts(main_button) == ["Start"]
+  tab.finger_up()
+  expect tab.texts(main_button) == ["Start"]
+  tab.tap("Start")
+  expect (speed(tab), tally(tab)) == (3.0, [108, 0, 0])
+}

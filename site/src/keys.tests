@@ -1,6 +1,6 @@
 // Keys that have to do nothing. What the others do is tested with each move.
 import test_tabs { open_tab, wait }
-import ./player { Earplugs, tally }
+import ./player { Earplugs, lay_sheets, peels_left, speed, start, tally }
 import ./sound { Speaker }
 
 with test_tabs, Speaker = Earplugs {}
@@ -17,4 +17,16 @@ test "a key that's held down flips only once" {
   tab.key_up(key)
   wait(1s)
   expect tally(tab)[2] == 1
+}
+
+test "Backspace with Ctrl, Alt or Meta peels nothing" {
+  tab = open_tab("/")
+  start(tab)
+  lay_sheets(tab, 1)
+  wait(1s)
+  for key in ["ctrl+backspace", "alt+backspace", "meta+backspace"] { tab.press(key) }
+
+  expect (speed(tab), tally(tab), peels_left(tab)) == (3.0, [81, 0, 1], 3)
+  tab.press("backspace")
+  expect peels_left(tab) == 2
 }

@@ -1,7 +1,10 @@
 // Leaving a wall that's under way, for another wall or another page.
 import test_tabs { open_tab, role, wait }
 import ./eyes { shapes_in }
-import ./player { Earplugs, flip_at, position, right_hinge, slide_to, tally }
+import ./player {
+  Earplugs, flip_at, lay_sheets, main_button, peels_left, position, right_hinge, slide_to, start,
+  tally,
+}
 import ./sound { Speaker }
 
 with test_tabs, Speaker = Earplugs {}
@@ -61,4 +64,19 @@ test "a flip that's in midair doesn't land on the next wall" {
   tab.press("space")
   wait(2s)
   expect tab.is_visible(role(:button, "Flip")) and tally(tab) == [170, 0, 0]
+}
+
+test "leaving asks even once the only flip has been peeled off, and names where it leads" {
+  tab = open_tab("/")
+  start(tab)
+  lay_sheets(tab, 1)
+  tab.press("backspace")
+  tab.click("Athens")
+  expect tab.is_visible("Leave for Athens?")
+  tab.click("Keep working")
+  tab.click("Ostia")
+  expect tab.is_visible("Start this wall over?")
+  tab.press("escape")
+  expect not tab.is_visible("Start this wall over?") and tab.texts(main_button) == ["Resume"]
+  expect tally(tab) == [108, 0, 1] and peels_left(tab) == 2
 }

@@ -1,6 +1,8 @@
 // A mouse on the wall and the main button, where it acts as it's pressed.
 import test_tabs { open_tab, wait }
-import ./player { Earplugs, position, right_hinge, slide_to, tally, wall }
+import ./player {
+  Earplugs, lay_sheets, peels_left, position, right_hinge, slide_to, speed, start, tally, wall,
+}
 import ./sound { Speaker }
 
 with test_tabs, Speaker = Earplugs {}
@@ -45,4 +47,15 @@ test "a double click on Start doesn't flip" {
   tab.double_click("Start")
   wait(2s)
   expect position(tab) > 5.0 and tally(tab) == [108, 0, 0]
+}
+
+test "a right click on the wall or on Flip flips nothing" {
+  tab = open_tab("/")
+  start(tab)
+  lay_sheets(tab, 1)
+  wait(1s)
+  for target in [wall, "Flip"] {
+    tab.right_click(target)
+    expect (speed(tab), tally(tab), peels_left(tab)) == (3.0, [81, 0, 1], 3)
+  }
 }

@@ -143,12 +143,18 @@ pub fn finish_blindly(tab: BrowserTab) -> Int {
 
 pub data Scrap { row: Int, gap: Int, is_wrong: Bool }
 
-// Lays three sheets rightly and the fourth late, which leaves a tile and a gap in each row.
+// Lays three sheets rightly and the fourth late, so that only its scraps are left.
 pub fn leave_scraps(tab: BrowserTab) -> List<Scrap> {
   if tab.is_visible("Start") { start(tab) }
   lay_sheets(tab, 3)
+  flip_leaving_scraps(tab)
+}
+
+// Flips a whole sheet late, which leaves one of its tiles and one cell of its gap in each row.
+pub fn flip_leaving_scraps(tab: BrowserTab) -> List<Scrap> {
+  home = reflected(shapes_in(tab, ".sheet"), right_hinge(tab))
   _ = flip_late(tab)
-  gaps = shapes_in(tab, ".wall .sketch")
+  gaps = shapes_in(tab, ".wall .sketch").filter(dab => home.has(dab))
   shapes_in(tab, ".sheet").map(tile => Scrap {
     row: tile.row,
     gap: gaps[tile.row].column,

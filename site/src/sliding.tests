@@ -1,6 +1,6 @@
 // How fast the sheet slides: hurried, slowed by the turtle, or paused.
 import test_tabs { css, open_tab, wait }
-import ./player { Earplugs, position, right_hinge, slide_to, speed, tally }
+import ./player { Earplugs, position, right_hinge, slide_to, speed, start, tally, wall }
 import ./sound { Speaker }
 
 with test_tabs, Speaker = Earplugs {}
@@ -47,6 +47,37 @@ test "a hurry ends when the finger is lifted or the touch is interrupted" {
   expect speed(tab) == 9.0
   if each(true, false) { tab.finger_up() } else { tab.cancel_touch() }
   expect speed(tab) == 3.0
+}
+
+test "Enter on Hurry turns it on, and Enter again turns it off" {
+  tab = open_tab("/")
+  start(tab)
+  tab.press_in("Hurry", "enter")
+  for _ in 0..2 { expect speed(tab) == 9.0 }
+
+  tab.press("enter")
+  expect (speed(tab), tally(tab)) == (3.0, [108, 0, 0])
+}
+
+test "the turtle's slow sheet can be hurried too" {
+  tab = open_tab("/")
+  start(tab)
+  tab.click("Slow and guided")
+  expect speed(tab) == 2.0
+  tab.key_down("right")
+  expect speed(tab) == 6.0
+}
+
+test "a mouse that goes down on Hurry hurries until it's let go on the wall, and doesn't flip" {
+  set_time_limit(120s)
+  tab = open_tab("/")
+  start(tab)
+  tab.hover("Hurry")
+  tab.pointer_down()
+  tab.hover(wall)
+  expect speed(tab) == 9.0
+  tab.pointer_up()
+  expect (speed(tab), tally(tab)) == (3.0, [108, 0, 0])
 }
 
 test "a later wall is slow and guided only if that's chosen, and the choice is remembered" {

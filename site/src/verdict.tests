@@ -1,6 +1,9 @@
-import test_tabs { css, open_tab, role, wait }
-import ./eyes { grid, ostia_design, shapes_in, shapes_of, wrong_at_ostia }
-import ./player { Earplugs, lay_sheets, play_blindly, play_perfectly, start, tally, wall }
+import test_tabs { BrowserTab, css, open_tab, role, wait }
+import ./eyes { Seen, grid, ostia_design, shapes_in, shapes_of, wrong_at_ostia }
+import ./player {
+  Earplugs, aim, finish_perfectly, flip_at, flip_leaving_scraps, lay_sheets, play_blindly,
+  play_perfectly, reflected, right_hinge, start, tally, wall,
+}
 import ./sound { Speaker }
 
 with test_tabs, Speaker = Earplugs {}
@@ -81,4 +84,72 @@ test "no control clears a border that has only just been finished" {
   wait(1s)
   tab.click("Play again")
   expect tally(tab) == [108, 0, 0]
+}
+
+// How many wrong tiles it lays to flip the sheet one column late, and then to fill its gap with the
+// scraps. That moves each row's tiles along by one, and its last tile around to the front.
+fn cost_of_a_late_flip(tab: BrowserTab) -> Int {
+  late = reflected(shapes_in(tab, ".sheet"), right_hinge(tab) + 1)
+  wrong_at_ostia(late.map(tile => {
+    columns = late.filter(it => it.row == tile.row).map(it => it.column)
+    is_last = not columns.has((tile.column + 1) % 48)
+    if is_last {
+      Seen { ..tile, column: (tile.column - columns.size).floor_mod(48) }
+    } else {
+      tile
+    }
+  })).size
+}
+
+// Cuts Ostia afresh until one late flip of its first sheet costs just this many tiles, and plays
+// it.
+fn finish_with_wrong_tiles(tab: BrowserTab, count: Int) {
+  for _ in 0..100 {
+    tab.click("Ostia")
+    if cost_of_a_late_flip(tab) != count { continue }
+    start(tab)
+    for scrap in flip_leaving_scraps(tab) { flip_at(tab, aim(tab, scrap)) }
+
+    finish_perfectly(tab)
+    return
+  }
+
+  panic("no cut costs that many")
+}
+
+test "the switch that marks wrong tiles stays off from one game to the next, until a reload" {
+  set_time_limit(240s)
+  (switch, crosses) = ("Mark the wrong tiles", css(".mistakes .over"))
+  tab = open_tab("/")
+  finish_with_wrong_tiles(tab, 9)
+  expect tab.is_visible("The patron may never notice.")
+  expect tab.texts(role(:status))
+    == ["91% right, in 8 flips. The wall keeps 9 wrong tiles for all to see."]
+  expect tab.is_checked(switch) and shapes_of(tab, crosses, 'x', 4).size == 9
+
+  tab.click(switch)
+  tab.click("Play again")
+  finish_with_wrong_tiles(tab, 11)
+  expect tab.is_visible("It looks fine from the street.")
+  expect tab.texts(role(:status))
+    == ["89% right, in 8 flips. The wall keeps 11 wrong tiles for all to see."]
+  expect not tab.is_checked(switch) and tab.count(css(".cross")) == 0
+
+  tab.reload()
+  finish_with_wrong_tiles(tab, 9)
+  expect tab.is_checked(switch) and shapes_of(tab, crosses, 'x', 4).size == 9
+}
+
+test "the last wall leads on to no other, and a reload from its verdict doesn't ask" {
+  set_time_limit(120s)
+  tab = open_tab("/")
+  tab.click("Antioch")
+  play_perfectly(tab, rows: 6)
+  expect tab.texts(role(:status)) == ["All 232 tiles are right, in 8 flips."]
+  expect tab.texts(css(".verdict button")) == ["Play again"]
+
+  tab.click("Mute")
+  tab.reload()
+  expect tab.browser_messages() == [] and tab.texts(css("h2")) == ["Ostia"]
+  expect tab.attribute("Mute", "aria-pressed") == "true"
 }
