@@ -1,4 +1,4 @@
-// Keys that have to do nothing. What the others do is tested with each move.
+// When a key is ignored. What each key does is tested with the move that it makes.
 import test_tabs { open_tab, wait }
 import ./player { Earplugs, lay_sheets, peels_left, speed, start, tally }
 import ./sound { Speaker }
@@ -29,4 +29,13 @@ test "Backspace with Ctrl, Alt or Meta peels nothing" {
   expect (speed(tab), tally(tab), peels_left(tab)) == (3.0, [81, 0, 1], 3)
   tab.press("backspace")
   expect peels_left(tab) == 2
+}
+
+test "Enter still works the other buttons just after a peel" {
+  tab = open_tab("/")
+  start(tab)
+  lay_sheets(tab, 1)
+  tab.press("backspace")
+  tab.press_in("Mute", "enter")
+  expect peels_left(tab) == 2 and tab.attribute("Mute", "aria-pressed") == "true"
 }

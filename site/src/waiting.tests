@@ -98,6 +98,25 @@ test "a peel in the first second resumes play at once, and without a hurry" {
   expect tab.browser_messages() == ["Leave site?"] and tab.stored(:local, "portfolio") is none
 }
 
+test "a peel resumes play at once, even if the game was resumed just before the border waited" {
+  set_time_limit(120s)
+  tab = open_tab("/")
+  scraps = leave_scraps(tab).sorted_by(scrap => scrap.is_wrong)
+  for scrap in scraps[..3] { flip_at(tab, aim(tab, scrap)) }
+
+  slide_to(tab, aim(tab, scraps[3]))
+  tab.press("space")
+  wait(700ms)
+  tab.press("escape")
+  tab.click("Resume")
+  wait(250ms)
+  expect tab.is_visible("Let it set")
+  tab.press("backspace")
+  tab.press("space")
+  wait(1s)
+  expect tally(tab)[2] == 9
+}
+
 test "a tap on Let it set doesn't also work the switch that comes up under the finger" {
   set_time_limit(240s)
   tab = open_phone()
