@@ -5,6 +5,7 @@ import ./game
 import ./levels { advice }
 import ./stage { contact_of, press_or_land }
 import ./touches { Contact, Touches }
+import ./waits
 import ./wording { describe_landing, describe_peel, reason_for_waiting }
 
 pub view Controls() {
@@ -45,7 +46,9 @@ view MainButton() {
     on.pointermove={if event.touch { game.move_finger(contact_of(event)) }}
     on.pointerup={if event.touch { game.lift_finger(contact_of(event)) }}
     on.pointercancel={if event.touch { game.forget_finger(event.id) }}
-    on.keydown={if event.key == "Enter" and game.has_just_peeled { event.prevent_default() }}
+    on.keydown={
+      if event.key == "Enter" and waits.before_enter.is_running { event.prevent_default() }
+    }
     on.click={press_without_pointer(event)}
   >
     if game.phase == :playing {

@@ -12,9 +12,7 @@ import ./saved
 import ./sound { Speaker }
 import ./touches { Contact, Touches }
 import ./tunes { Note }
-
-// A press that comes this soon after another may be the second half of a double one.
-const double_press_time = 350ms
+import ./waits
 
 pub type Phase = ready | playing | paused | waiting | finished
 
@@ -38,7 +36,6 @@ tested claim (@phase == :finished) == @round.is_finished()
 pub live border = @round.border()
 pub live wet_cells = @round.wet_cells()
 pub live has_unfinished_work = @round.flips > 0 and @phase != :finished
-pub live has_just_peeled = follow_peel.running
 
 // The first wall always has the guide, since that's what teaches the mirror.
 pub live has_guide = saved.settings.is_guided or @level == :ostia
@@ -49,7 +46,7 @@ fn new_round(wall: Level) -> Round { Round(cutter.deal(wall, Random.below(1_000_
 
 // Cuts a wall afresh, and waits for the player to start.
 pub fn begin(wall: Level) {
-  if @phase == :finished and settle.running { return }
+  if @phase == :finished and waits.before_new_wall.is_running { return }
   @level = wall
   @round = new_round(wall)
   @motion = Motion()
@@ -97,8 +94,8 @@ pub fn press() {
 fn takes_presses() -> Bool {
   match @phase {
     :ready | :paused => true
-    :playing => not settle.running and @motion.flip_time is none
-    :waiting => not settle.running and not choose.running
+    :playing => not waits.before_flip.is_running and @motion.flip_time is none
+    :waiting => not waits.before_setting.is_running and not choose.running
     :finished => false
   }
 }
@@ -113,17 +110,13 @@ pub fn peel() {
   @touches.call_off()
   @round.peel()
   @motion.end_rest()
-  follow_peel()
+  waits.before_enter.start()
+
+  // A waiting border goes back into play, and can be flipped at once.
   if @phase == :waiting {
     @phase = :playing
-    settle.stop()
+    waits.before_flip.stop()
   }
-}
-
-action follow_peel() {
-  restart if running
-
-  await sleep(double_press_time)
 }
 
 pub fn land_finger(contact: Contact, target: Target) {
@@ -144,15 +137,7 @@ pub fn forget_finger(finger: Int) { @touches.forget(finger) }
 
 fn play() {
   @phase = :playing
-  settle(double_press_time)
-}
-
-// Presses are ignored while this runs, so that a double click on Start doesn't also flip, and a
-// press that was meant for Flip doesn't set a waiting border or clear a finished one away.
-action settle(time: Duration) {
-  restart if running
-
-  await sleep(time)
+  waits.before_flip.start()
 }
 
 pub fn pause() {
@@ -211,13 +196,13 @@ fn wait_to_set() {
   @phase = :waiting
   @is_hurrying = false
   focus_in_place("main-button")
-  settle(1s)
+  waits.before_setting.start()
 }
 
 fn finish() {
   @round.let_set()
   @phase = :finished
-  settle(1s)
+  waits.before_new_wall.start()
 
   // The verdict takes the main button's place, so a finger that's there is never heard to lift.
   for finger, target in @targets {
