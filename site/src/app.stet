@@ -8,6 +8,7 @@ import ./header { Header }
 import ./mosaic { Mosaic }
 import ./motion { Motion }
 import ./notice { SaveNotice }
+import ./pointers
 import ./portfolio { Work }
 import ./round { Round }
 import ./saved
@@ -45,12 +46,7 @@ claim never uses Round.let_set except [game.finish]
 // handles keys or has a claim that says so.
 claim never uses Motion.flip except [game.press]
 
-claim never uses game.press except [
-  press_key,
-  controls.press_without_pointer,
-  stage.press_or_land,
-  game.lift_finger,
-]
+claim never uses game.press except [press_key, pointers.down, pointers.up, pointers.click]
 
 // Window.focus can scroll the wall out of view, so it's only for where the page then goes to the
 // top.

@@ -3,7 +3,7 @@ import icons { Icon }
 import ./focus { focus_in_place }
 import ./game
 import ./levels { advice }
-import ./stage { contact_of, press_or_land }
+import ./pointers { contact_of }
 import ./touches { Contact, Touches }
 import ./waits
 import ./wording { describe_landing, describe_peel, reason_for_waiting }
@@ -42,14 +42,14 @@ view MainButton() {
     id="main-button"
     class="primary main"
     on.mount={focus_in_place("main-button")}
-    on.pointerdown={press_or_land(event, :button)}
-    on.pointermove={if event.touch { game.move_finger(contact_of(event)) }}
-    on.pointerup={if event.touch { game.lift_finger(contact_of(event)) }}
-    on.pointercancel={if event.touch { game.forget_finger(event.id) }}
+    on.pointerdown={pointers.down(event, :main_button)}
+    on.pointermove={pointers.move(event)}
+    on.pointerup={pointers.up(event)}
+    on.pointercancel={pointers.cancel(event)}
     on.keydown={
       if event.key == "Enter" and waits.before_enter.is_running { event.prevent_default() }
     }
-    on.click={press_without_pointer(event)}
+    on.click={pointers.click(event)}
   >
     if game.phase == :playing {
       <Icon name={icons.flip_vertical_2}/>"Flip"
@@ -60,13 +60,6 @@ view MainButton() {
       if game.phase == :paused { "Resume" } else { "Start" }
     }
   </button>
-}
-
-// A click that has no pointer behind it comes from a keyboard or a screen reader.
-fn press_without_pointer(click: PointerEvent) {
-  claim if click.click_count != 0 { game.press never called }
-
-  if click.click_count == 0 { game.press() }
 }
 
 // Having a handler for moves makes the button hear a release that's outside it.
@@ -92,10 +85,10 @@ view PeelButton() {
   var touches = Touches()
   live left = game.round.peels_left()
 
-  // A button that's disabled under a finger may never hear it lift, so each landing starts afresh.
+  // A button that's disabled under a finger may never hear it lift, so each touch starts afresh.
   fn land(contact: Contact) {
     @touches = Touches()
-    @touches.land(contact, game.can_peel())
+    @touches.land(contact, :peel_button, game.can_peel())
   }
 
   // A peel disables this button, so the focus has to go elsewhere.

@@ -6,18 +6,15 @@ import ./focus { focus_in_place }
 import ./levels { Level }
 import ./motion { Motion }
 import ./pace { frame_seconds, pace_for }
+import ./pointers
 import ./portfolio { Work }
 import ./round { Round }
 import ./saved
 import ./sound { Speaker }
-import ./touches { Contact, Touches }
 import ./tunes { Note }
 import ./waits
 
 pub type Phase = ready | playing | paused | waiting | finished
-
-// What a finger has landed on.
-pub type Target = wall | button
 
 pub var level = saved.portfolio.next_level()
 pub var round = new_round(@level)
@@ -25,8 +22,6 @@ pub var motion = Motion()
 pub var phase = Phase.ready
 pub var is_hurrying = false
 pub var marks_mistakes = true
-var touches = Touches()
-var targets = Map<Int, Target>()
 
 // Once the last sheet has been put away, the border waits, or else it has set and has its verdict.
 tested claim (@phase is :waiting | :finished) == (@round.in_hand is none)
@@ -52,7 +47,7 @@ pub fn begin(wall: Level) {
   @motion = Motion()
   @phase = :ready
   @is_hurrying = false
-  @touches.call_off()
+  pointers.call_off_tap()
   Window.focus("main-button")
   Window.scroll("html", 0, 0)
 }
@@ -83,7 +78,7 @@ pub fn mark_mistakes(is_on: Bool) { @marks_mistakes = is_on }
 pub fn press() {
   Speaker.wake()
   if not takes_presses() { return }
-  @touches.call_off()
+  pointers.call_off_tap()
   match @phase {
     :playing => @motion.flip()
     :waiting => finish()
@@ -91,7 +86,7 @@ pub fn press() {
   }
 }
 
-fn takes_presses() -> Bool {
+pub fn takes_presses() -> Bool {
   match @phase {
     :ready | :paused => true
     :playing => not waits.before_flip.is_running and @motion.flip_time is none
@@ -107,7 +102,7 @@ pub fn can_peel() -> Bool {
 
 pub fn peel() {
   if not can_peel() { return }
-  @touches.call_off()
+  pointers.call_off_tap()
   @round.peel()
   @motion.end_rest()
   waits.before_enter.start()
@@ -118,22 +113,6 @@ pub fn peel() {
     waits.before_flip.stop()
   }
 }
-
-pub fn land_finger(contact: Contact, target: Target) {
-  @targets[contact.finger] = target
-  @touches.land(contact, takes_presses())
-}
-
-pub fn move_finger(contact: Contact) { @touches.move(contact) }
-
-pub fn lift_finger(contact: Contact) {
-  claim before press { Touches.lift returned true }
-  claim press.calls.size <= 1
-
-  if @touches.lift(contact) { press() }
-}
-
-pub fn forget_finger(finger: Int) { @touches.forget(finger) }
 
 fn play() {
   @phase = :playing
@@ -147,7 +126,7 @@ pub fn pause() {
   }
 
   @is_hurrying = false
-  @touches.call_off()
+  pointers.call_off_tap()
 }
 
 pub fn hurry(is_held: Bool) { @is_hurrying = is_held and @phase == :playing }
@@ -172,14 +151,14 @@ task animate {
   var last_frame = await Window.next_frame()
   loop {
     now = await Window.next_frame()
-    @touches.pass_time(now)
+    pointers.pass_time(now)
     advance(frame_seconds(now - last_frame))
     last_frame = now
   }
 }
 
 fn advance(seconds: F64) {
-  beat = @motion.advance(seconds, @touches.allowed_pace(@pace)) else return
+  beat = @motion.advance(seconds, pointers.allowed_pace(@pace)) else return
   match beat {
     :slapped => {
       @round.slap(@motion.hinge())
@@ -204,12 +183,8 @@ fn finish() {
   @phase = :finished
   waits.before_new_wall.start()
 
-  // The verdict takes the main button's place, so a finger that's there is never heard to lift.
-  for finger, target in @targets {
-    if target == :button { forget_finger(finger) }
-  }
-
-  @targets.clear()
+  // The verdict takes the main button's place.
+  pointers.forget_fingers_on(:main_button)
 }
 
 // A save can run other handlers, so it's kept out of the press that finishes a border. No new wall

@@ -2,18 +2,18 @@
 // browser can turn it without painting the wall again.
 import ./game
 import ./marks { Crosses, Flash, Guide }
+import ./pointers
 import ./roundel { Roundel }
 import ./sheet { Sheet }
-import ./touches { Contact }
 
 pub view Stage() {
   <div
     class="stage"
     class.finished={game.phase == :finished}
-    on.pointerdown={press_or_land(event, :wall)}
-    on.pointermove={if event.touch { game.move_finger(contact_of(event)) }}
-    on.pointerup={if event.touch { game.lift_finger(contact_of(event)) }}
-    on.pointercancel={if event.touch { game.forget_finger(event.id) }}
+    on.pointerdown={pointers.down(event, :wall)}
+    on.pointermove={pointers.move(event)}
+    on.pointerup={pointers.up(event)}
+    on.pointercancel={pointers.cancel(event)}
   >
     <Roundel
       class="wall"
@@ -25,21 +25,6 @@ pub view Stage() {
     <Marks/>
     if game.round.in_hand is some(sheet) { <Carriage sheet={sheet}/> }
   </div>
-}
-
-// A mouse or a pen acts at once. A finger may be starting a pinch or a swipe, so it has to wait.
-pub fn press_or_land(event: PointerEvent, target: game.Target) {
-  claim if event.touch { game.press never called }
-
-  if event.touch {
-    game.land_finger(contact_of(event), target)
-  } else if event.button == 0 {
-    game.press()
-  }
-}
-
-pub fn contact_of(event: PointerEvent) -> Contact {
-  Contact { finger: event.id, x: event.client_x, y: event.client_y, time: event.time_stamp }
 }
 
 view Marks() {

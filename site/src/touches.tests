@@ -1,9 +1,9 @@
-const landing = Contact { finger: 1, x: 100.0, y: 200.0, time: 7000.0 }
-const second = Contact { ..landing, finger: 2 }
+const touchdown = Contact { finger: 1, x: 100.0, y: 200.0, time: 7000.0 }
+const second = Contact { ..touchdown, finger: 2 }
 
 fn landed(may_tap: Bool = true) -> Touches {
   var touches = Touches()
-  touches.land(landing, may_tap)
+  touches.land(touchdown, :wall, may_tap)
   touches
 }
 
@@ -15,7 +15,7 @@ test "a tap may last half a second and no longer, even if no frame comes in that
     expect touches.holds_sheet() == is_tap
   }
 
-  expect touches.lift(Contact { ..landing, time }) == is_tap
+  expect touches.lift(Contact { ..touchdown, time }) == is_tap
   expect not touches.holds_sheet()
 }
 
@@ -23,10 +23,10 @@ test "a tap may stray 10 pixels in any direction and no farther, even if it come
   (x, y, is_tap) =
     each((110.0, 200.0, true), (94.0, 192.0, true), (100.0, 189.9, false), (108.0, 208.0, false))
   var touches = landed()
-  strayed = Contact { ..landing, x, y }
+  strayed = Contact { ..touchdown, x, y }
   comes_back = each(false, true)
   if comes_back { touches.move(strayed) }
-  expect touches.lift(if comes_back { landing } else { strayed }) == is_tap
+  expect touches.lift(if comes_back { touchdown } else { strayed }) == is_tap
 }
 
 test "a finger that can't tap holds no sheet, but keeps others from tapping until it lifts" {
@@ -36,16 +36,25 @@ test "a finger that can't tap holds no sheet, but keeps others from tapping unti
   if why == "called off" { touches.call_off() }
   expect not touches.holds_sheet()
 
-  touches.land(second, true)
+  touches.land(second, :wall, true)
   expect not touches.holds_sheet()
   expect not touches.lift(second)
-  expect not touches.lift(landing)
-  touches.land(second, true)
+  expect not touches.lift(touchdown)
+  touches.land(second, :wall, true)
   expect touches.lift(second)
 }
 
 test "a lift that's reported twice taps once" {
   var touches = landed()
-  expect touches.lift(landing)
-  expect not touches.lift(landing)
+  expect touches.lift(touchdown)
+  expect not touches.lift(touchdown)
+}
+
+test "a target that goes takes only its own fingers with it" {
+  gone = each(Target.wall, :main_button)
+  var touches = landed()
+  touches.forget_all_on(gone)
+  expect touches.holds_sheet() == (gone != :wall)
+  touches.land(second, :main_button, true)
+  expect touches.lift(second) == (gone == :wall)
 }
