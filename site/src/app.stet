@@ -5,6 +5,7 @@ import ./controls { Controls }
 import ./gallery { Gallery }
 import ./game
 import ./header { Header }
+import ./keys
 import ./mosaic { Mosaic }
 import ./motion { Motion }
 import ./notice { SaveNotice }
@@ -46,7 +47,7 @@ claim never uses Round.let_set except [game.finish]
 // handles keys or has a claim that says so.
 claim never uses Motion.flip except [game.press]
 
-claim never uses game.press except [press_key, pointers.down, pointers.up, pointers.click]
+claim never uses game.press except [keys.down, pointers.down, pointers.up, pointers.click]
 
 // Window.focus can scroll the wall out of view, so it's only for where the page then goes to the
 // top.
@@ -59,7 +60,7 @@ task open_at_the_wall {
 }
 
 view Page() {
-  <main on.keydown={press_key(event)} on.keyup={if event.key == "ArrowRight" { game.hurry(false) }}>
+  <main on.keydown={keys.down(event)} on.keyup={keys.up(event)}>
     <Header/>
     <Stage/>
     <div class="panel">
@@ -74,20 +75,4 @@ view Page() {
     <dialog.ConfirmDialog/>
     <tooltips.Tooltips/>
   </main>
-}
-
-// During play, and while a border waits, Space is the main button whichever one has the focus.
-// Enter still works that one.
-fn press_key(event: KeyEvent) {
-  if event.ctrl or event.alt or event.meta { return }
-  match event.key {
-    " " | "Enter" | "Backspace" if event.repeat => {}
-    " " if game.phase is :playing | :waiting or event.target_is_self => game.press()
-    "Backspace" => game.peel()
-    "ArrowRight" => game.hurry(true)
-    "Escape" if game.phase == :playing => game.pause()
-    else => return
-  }
-
-  event.prevent_default()
 }

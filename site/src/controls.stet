@@ -1,11 +1,10 @@
 // The score so far, and the buttons that play the game.
 import icons { Icon }
-import ./focus { focus_in_place }
+import ./focus { focus_main_button, main_button_id }
 import ./game
 import ./levels { advice }
 import ./pointers { contact_of }
 import ./touches { Contact, Touches }
-import ./waits
 import ./wording { describe_landing, describe_peel, reason_for_waiting }
 
 pub view Controls() {
@@ -35,20 +34,16 @@ view Tally() {
   </dl>
 }
 
-// Pointers and fingers work here just as they do on the wall. Peel hands this the focus, so it
-// ignores Enter just after a peel.
+// Pointers and fingers work here just as they do on the wall.
 view MainButton() {
   <button
-    id="main-button"
+    id={main_button_id}
     class="primary main"
-    on.mount={focus_in_place("main-button")}
+    on.mount={focus_main_button()}
     on.pointerdown={pointers.down(event, :main_button)}
     on.pointermove={pointers.move(event)}
     on.pointerup={pointers.up(event)}
     on.pointercancel={pointers.cancel(event)}
-    on.keydown={
-      if event.key == "Enter" and waits.before_enter.is_running { event.prevent_default() }
-    }
     on.click={pointers.click(event)}
   >
     if game.phase == :playing {
@@ -94,7 +89,7 @@ view PeelButton() {
   // A peel disables this button, so the focus has to go elsewhere.
   fn peel() {
     game.peel()
-    focus_in_place("main-button")
+    focus_main_button()
   }
 
   <button

@@ -2,7 +2,7 @@
 import router
 import widgets/dialog
 import ./cutter
-import ./focus { focus_in_place }
+import ./focus { focus_main_button, main_button_id }
 import ./levels { Level }
 import ./motion { Motion }
 import ./pace { frame_seconds, pace_for }
@@ -48,7 +48,7 @@ pub fn begin(wall: Level) {
   @phase = :ready
   @is_hurrying = false
   pointers.call_off_tap()
-  Window.focus("main-button")
+  Window.focus(main_button_id)
   Window.scroll("html", 0, 0)
 }
 
@@ -122,7 +122,7 @@ fn play() {
 pub fn pause() {
   if @phase == :playing {
     @phase = :paused
-    focus_in_place("main-button")
+    focus_main_button()
   }
 
   @is_hurrying = false
@@ -174,7 +174,7 @@ fn advance(seconds: F64) {
 fn wait_to_set() {
   @phase = :waiting
   @is_hurrying = false
-  focus_in_place("main-button")
+  focus_main_button()
   waits.before_setting.start()
 }
 
