@@ -1,11 +1,14 @@
-// A game of flipping sheets of tiles into a mosaic's border. This file lays out the page.
+// A game of flipping sheets of tiles into a mosaic's border. This file lays out the page. It
+// imports frames.stet and leaving.stet for their tasks, which start with the page.
 import widgets/dialog
 import widgets/tooltips
 import ./controls { Controls }
+import ./frames
 import ./gallery { Gallery }
 import ./game
 import ./header { Header }
 import ./keys
+import ./leaving
 import ./mosaic { Mosaic }
 import ./motion { Motion }
 import ./notice { SaveNotice }
@@ -25,7 +28,8 @@ claim never uses Mosaic.flipped except [Round.slap]
 claim never uses Round.slap except [game.advance]
 claim never uses Round.lift except [game.advance]
 claim never uses Motion.advance except [game.advance]
-claim never uses saved.offer except [game.hang]
+claim never uses game.advance except [frames.animate]
+claim never uses saved.offer except [gallery.hang]
 claim before Round.slap { Motion.advance returned some(:slapped) }
 claim before Round.lift { Motion.advance returned some(:lifted) }
 

@@ -1,12 +1,30 @@
-// All the walls, to choose from. A finished one shows the player's best border there.
+// All the walls, to choose from. A finished one shows the player's best border there, and each
+// border is offered for that as it's finished.
 import ./border { border_of }
 import ./cutter
 import ./game
 import ./levels { Level }
+import ./portfolio { Work }
 import ./roundel { Roundel }
 import ./saved
+import ./sound
+import ./tunes
 import ./verdict { Stars, SureHand }
 import ./wording { describe_effort }
+
+// A save can run other handlers, so it's kept out of the press that finishes a border. No new wall
+// can start for a second, so this never misses one.
+task hang_when_finished {
+  run while game.phase == :finished
+
+  hang()
+}
+
+fn hang() {
+  work = Work(game.level, game.round)
+  saved.offer(work)
+  sound.play(tunes.fanfare(work.score.stars()))
+}
 
 pub view Gallery() {
   <nav class="gallery" aria-label="Walls">

@@ -1,17 +1,14 @@
-// The game in progress, and everything that the player can do to it.
-import router
+// The game in progress: its phases, and the moves that lead from one to another.
 import widgets/dialog
 import ./cutter
 import ./focus { focus_main_button, main_button_id }
 import ./levels { Level }
 import ./motion { Motion }
-import ./pace { frame_seconds, pace_for }
 import ./pointers
-import ./portfolio { Work }
 import ./round { Round }
 import ./saved
 import ./sound { Speaker }
-import ./tunes { Note }
+import ./tunes
 import ./waits
 
 pub type Phase = ready | playing | paused | waiting | finished
@@ -34,8 +31,6 @@ pub live has_unfinished_work = @round.flips > 0 and @phase != :finished
 
 // The first wall always has the guide, since that's what teaches the mirror.
 pub live has_guide = saved.settings.is_guided or @level == :ostia
-
-live pace = pace_for(@level, saved.settings.is_guided, @is_hurrying)
 
 fn new_round(wall: Level) -> Round { Round(cutter.deal(wall, Random.below(1_000_000_000))) }
 
@@ -131,38 +126,13 @@ pub fn pause() {
 
 pub fn hurry(is_held: Bool) { @is_hurrying = is_held and @phase == :playing }
 
-// This also ends a hurry, since a key that's let go in another window is never reported.
-task pause_when_away {
-  loop {
-    await Window.wait_for(["blur"])
-    pause()
-  }
-}
-
-task ask_before_leaving {
-  run while @has_unfinished_work or saved.has_unsaved_border
-
-  await router.ask_before_leaving("Leave, and lose the tiles that you've laid?")
-}
-
-task animate {
-  run while @phase == :playing
-
-  var last_frame = await Window.next_frame()
-  loop {
-    now = await Window.next_frame()
-    pointers.pass_time(now)
-    advance(frame_seconds(now - last_frame))
-    last_frame = now
-  }
-}
-
-fn advance(seconds: F64) {
-  beat = @motion.advance(seconds, pointers.allowed_pace(@pace)) else return
+// Lets one frame's time pass. `pace` is in columns a second.
+pub fn advance(seconds: F64, pace: F64) {
+  beat = @motion.advance(seconds, pace) else return
   match beat {
     :slapped => {
       @round.slap(@motion.hinge())
-      if @round.last_move is some(:flipped(landing)) { sound_out(tunes.slap(landing)) }
+      if @round.last_move is some(:flipped(landing)) { sound.play(tunes.slap(landing)) }
     }
     :lifted => {
       @round.lift()
@@ -185,22 +155,4 @@ fn finish() {
 
   // The verdict takes the main button's place.
   pointers.forget_fingers_on(:main_button)
-}
-
-// A save can run other handlers, so it's kept out of the press that finishes a border. No new wall
-// can start for a second, so this never misses one.
-task hang_when_finished {
-  run while @phase == :finished
-
-  hang()
-}
-
-fn hang() {
-  work = Work(@level, @round)
-  saved.offer(work)
-  sound_out(tunes.fanfare(work.score.stars()))
-}
-
-fn sound_out(notes: [Note]) {
-  if not saved.settings.is_muted { Speaker.play(notes) }
 }

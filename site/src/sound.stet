@@ -1,11 +1,16 @@
-// Plays notes through the browser.
+// Plays notes through the browser, unless the player has muted it.
 import browser
+import ./saved
 import ./tunes { Note }
 
 pub port Speaker {
   // A browser allows sound only after a click or a key press, so this is called from one.
   wake()
   play(notes: [Note])
+}
+
+pub fn play(notes: [Note]) {
+  if not saved.settings.is_muted { Speaker.play(notes) }
 }
 
 var audio: AudioContext? = none
