@@ -145,7 +145,7 @@ pub fn flip_and_peel(edit round: Round, hinge: Int, misses: [Int]) -> Bool {
 
 // A tile that has set is in the same cell of the wall, whatever is wet around it.
 pub proof fn set_tiles_are_in_the_wall(round: Round, cell: Cell) {
-  require cell.shows(round.dry) and cell.laid is not none
+  require cell.shows(round.dry.mosaic) and cell.laid is not none
   claim round.border().cells.has(cell)
 }
 

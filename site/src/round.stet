@@ -16,43 +16,49 @@ pub data Landing { stuck: List<Cell>, returned: Int }
 
 pub type Move = flipped(Landing) | peeled(tiles: Int)
 
-// `dry` is the mosaic with its wet tiles still on their sheet, so its wall has those that have set.
-// `trimmed` is the paper in hand once it's been trimmed, and `dry_trimmed` is what a peel restores.
+// A round's `mosaic` and `trimmed`, as they were before a flip.
+pub data Snapshot { mosaic: Mosaic, trimmed: Paper? = none }
+
+// `trimmed` is the paper in hand once it's been trimmed. `dry` is what a peel restores: it has the
+// wet tiles still on their sheet, so its wall has just those that have set.
 pub type Round {
   pub readonly dealt: Mosaic,
   pub readonly mosaic: Mosaic,
-  pub readonly dry: Mosaic,
   pub readonly in_hand: Size?,
   pub readonly trimmed: Paper? = none,
-  pub readonly dry_trimmed: Paper? = none,
+  pub readonly dry: Snapshot,
   pub readonly flips: Int = 0,
   pub readonly peels: Peels = 0,
   pub readonly last_move: Move? = none,
 }
   claim @mosaic.follows_from(@dealt)
-  claim @dry.follows_from(@dealt) and @mosaic.follows_from(@dry)
+  claim @dry.mosaic.follows_from(@dealt) and @mosaic.follows_from(@dry.mosaic)
   // A game has at most three peels, and no tile is wet once they're spent.
-  claim @peels <= 3 and (@peels < 3 or @dry == @mosaic)
+  claim @peels <= 3 and (@peels < 3 or @dry.mosaic == @mosaic)
   // No sheet is put away while it has a tile.
   claim @mosaic.has_laid_sheets_before(@in_hand else @mosaic.homes.size)
   // No tile is left hanging off the paper, in hand or after a peel.
   claim if @in_hand is some(sheet) and @trimmed is some(paper) { paper.holds(@mosaic, sheet) }
-  claim if @mosaic != @dry and @dry.top_sheet() is some(sheet) and @dry_trimmed is some(paper) {
-    paper.holds(@dry, sheet)
-  }
+  claim if @mosaic != @dry.mosaic
+      and @dry.mosaic.top_sheet() is some(sheet)
+      and @dry.trimmed is some(paper) {
+        paper.holds(@dry.mosaic, sheet)
+      }
   // Only a lift or a peel changes the paper in hand.
   claim every method except [lift, peel] { @trimmed == old @trimmed }
   // Nothing that's done to a round moves a tile that has set, or changes the design.
-  claim every method { @dry.follows_from(old @dry) and @dealt == old @dealt }
+  claim every method {
+    @dry.mosaic.follows_from(old @dry.mosaic) and @dealt == old @dealt
+  }
   // Only a peel takes a tile out of the wall.
   claim every method except [peel] { @mosaic.follows_from(old @mosaic) and @peels == old @peels }
 
 pub fn Round.new(dealt: Mosaic) -> Round {
   claim result.dealt == dealt and result.mosaic == dealt and result.in_hand == dealt.top_sheet()
-  claim result.dry == dealt and result.flips == 0 and result.peels == 0 and result.last_move is none
-  claim result.trimmed is none
+  claim result.flips == 0 and result.peels == 0 and result.last_move is none
+  claim result.trimmed is none and result.dry.mosaic == dealt
 
-  Round { dealt, mosaic: dealt, dry: dealt, in_hand: dealt.top_sheet() }
+  Round { dealt, mosaic: dealt, dry: Snapshot { mosaic: dealt }, in_hand: dealt.top_sheet() }
 }
 
 pub fn Round.border(self) -> Border {
@@ -82,16 +88,17 @@ pub fn Round.peels_left(self) -> Int {
   most_peels - @peels
 }
 
-pub fn Round.has_wet_tiles(self) -> Bool { @mosaic != @dry }
+pub fn Round.has_wet_tiles(self) -> Bool { @mosaic != @dry.mosaic }
 
 pub fn Round.wet_cells(self) -> List<Cell> {
   claim every cell: Cell {
-    result.has(cell) == (cell.shows(@mosaic) and not cell.shows(@dry))
+    result.has(cell) == (cell.shows(@mosaic) and not cell.shows(@dry.mosaic))
   }
 
-  claim result.count(cell => cell.is_wrong()) == @mosaic.misplaced_count() - @dry.misplaced_count()
+  claim result.count(cell => cell.is_wrong())
+    == @mosaic.misplaced_count() - @dry.mosaic.misplaced_count()
 
-  newly_filled(@dry, @mosaic)
+  newly_filled(@dry.mosaic, @mosaic)
 }
 
 pub fn Round.tiles_on(self, sheet: Size) -> List<Glued> {
@@ -136,10 +143,11 @@ pub fn Round.slap(edit self, hinge: Int) {
   }
 
   // The tiles that stick are wet if a peel is left, and those that were wet set.
-  claim @dry
-    == if @mosaic == old @mosaic { old @dry } else if @peels < 3 { old @mosaic } else { @mosaic }
-
-  claim @dry_trimmed == if @mosaic == old @mosaic { old @dry_trimmed } else { @trimmed }
+  claim if @mosaic == old @mosaic {
+    @dry == old @dry
+  } else {
+    @dry.mosaic == (if @peels < 3 { old @mosaic } else { @mosaic }) and @dry.trimmed == @trimmed
+  }
 
   sheet = @in_hand else return
   before = @mosaic
@@ -151,8 +159,10 @@ pub fn Round.slap(edit self, hinge: Int) {
   @flips += 1
   if @mosaic != before {
     proof first_with_tiles_is_on_top(before, sheet)
-    @dry = if @peels < most_peels { before } else { @mosaic }
-    @dry_trimmed = @trimmed
+    @dry = Snapshot {
+      mosaic: if @peels < most_peels { before } else { @mosaic },
+      trimmed: @trimmed,
+    }
   }
 
   @last_move =
@@ -164,7 +174,7 @@ pub fn Round.slap(edit self, hinge: Int) {
 pub fn Round.lift(edit self) {
   claim @in_hand == @mosaic.top_sheet()
   claim @mosaic == old @mosaic and @flips == old @flips and @last_move == old @last_move
-  claim @dry == old @dry and @dry_trimmed == old @dry_trimmed
+  claim @dry == old @dry
   claim if @in_hand != old @in_hand {
     @trimmed is none
   } else if @in_hand is some(sheet) and @has_scraps() {
@@ -210,28 +220,28 @@ fn paper_under(mosaic: Mosaic, sheet: Size) -> Paper {
 
 // Takes each wet tile back to its spot on the paper, and that sheet back in hand as it was.
 pub fn Round.peel(edit self) {
-  claim @mosaic == old @dry and @dry == old @dry and @flips == old @flips
-  claim if old @mosaic == old @dry {
+  claim @mosaic == old @dry.mosaic and @dry == old @dry and @flips == old @flips
+  claim if old @mosaic == old @dry.mosaic {
     identical(self, old self)
   } else {
     @peels == old @peels + 1
       and @in_hand == @mosaic.top_sheet()
-      and @trimmed == old @dry_trimmed
+      and @trimmed == old @dry.trimmed
       and @last_move is some(:peeled(tiles))
       and tiles == @mosaic.loose_count() - (old @mosaic).loose_count()
   }
 
   if not @has_wet_tiles() { return }
   @last_move = :peeled(@wet_cells().size)
-  @mosaic = @dry
+  @mosaic = @dry.mosaic
   @in_hand = @mosaic.top_sheet()
-  @trimmed = @dry_trimmed
+  @trimmed = @dry.trimmed
   @peels += 1
 }
 
 // The last gap is filled, but the player may want to peel that flip off.
 pub fn Round.is_waiting(self) -> Bool {
-  claim result == (@in_hand is none and @mosaic.misplaced_count() > @dry.misplaced_count())
+  claim result == (@in_hand is none and @mosaic.misplaced_count() > @dry.mosaic.misplaced_count())
 
   // The player is never kept waiting without a peel to use.
   claim if result { @has_wet_tiles() and @peels < 3 }
@@ -242,9 +252,9 @@ pub fn Round.is_waiting(self) -> Bool {
 pub fn Round.is_finished(self) -> Bool { @in_hand is none and not @has_wet_tiles() }
 
 pub fn Round.let_set(edit self) {
-  claim identical(self, Round { ..old self, dry: @mosaic })
+  claim identical(self, Round { ..old self, dry: Snapshot { ..old @dry, mosaic: @mosaic } })
 
-  @dry = @mosaic
+  @dry.mosaic = @mosaic
 }
 
 pub fn Landing.wrong_count(self) -> Int { @stuck.count(cell => cell.is_wrong()) }
