@@ -5,14 +5,14 @@ import ./game
 import ./levels { advice }
 import ./pointers { contact_of }
 import ./touches { Contact, Touches }
-import ./wording { describe_landing, describe_peel, reason_for_waiting }
+import ./wording { describe_flip, describe_peel, reason_for_waiting }
 
 pub view Controls() {
   <section class="controls" aria-label="Play">
     <Tally/>
     <p class="report" role="status">
       match game.round.last_move {
-        some(:flipped(landing)) => "{describe_landing(landing)}"
+        some(:flipped(report)) => "{describe_flip(report)}"
         some(:peeled(tiles)) => "{describe_peel(tiles, game.round.peels_left())}"
         none => "{advice(game.level)}"
       }

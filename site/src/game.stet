@@ -132,7 +132,7 @@ pub fn advance(seconds: F64, pace: F64) {
   match beat {
     :slapped => {
       @round.slap(@motion.hinge())
-      if @round.last_move is some(:flipped(landing)) { sound.play(tunes.slap(landing)) }
+      if @round.last_move is some(:flipped(report)) { sound.play(tunes.slap(report)) }
     }
     :lifted => {
       @round.lift()

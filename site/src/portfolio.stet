@@ -26,17 +26,17 @@ pub fn read_portfolio(text: Str) -> Portfolio? {
 }
 
 pub fn Portfolio.best(self, level: Level) -> Work? {
-  claim if result is some(work) { work.level == level and work.fits() and @works.has(work) }
-  claim (result is none) == every work in @works { work.level != level or not work.fits() }
+  claim if result is some(work) { work.level == level and work.is_valid() and @works.has(work) }
+  claim (result is none) == every work in @works { work.level != level or not work.is_valid() }
 
   // Whatever was saved, the score that's shown counts the wrong tiles that are drawn.
   claim if result is some(work) { work.border()?.wrong_count() == work.score.wrong }
 
-  @works.first_where(work => work.level == level and work.fits())
+  @works.first_where(work => work.level == level and work.is_valid())
 }
 
 pub fn Portfolio.offer(edit self, work: Work) {
-  require work.fits()
+  require work.is_valid()
 
   // A wall's first border is always taken, and a later one exactly when it's better.
   claim @best(work.level) == match old @best(work.level) {
@@ -56,7 +56,7 @@ pub fn Portfolio.offer(edit self, work: Work) {
       or (kept.level == work.level and work.score.beats(kept.score) and @works.has(work))
   }
 
-  if @works.find_where(kept => kept.level == work.level and kept.fits()) is some(at) {
+  if @works.find_where(kept => kept.level == work.level and kept.is_valid()) is some(at) {
     if work.score.beats(@works[at].score) { @works[at] = work }
   } else {
     @works.push(work)
@@ -66,20 +66,20 @@ pub fn Portfolio.offer(edit self, work: Work) {
 // No border of either gallery is given up, except for one of the same wall that's at least as good.
 pub fn Portfolio.offer_all(edit self, other: Portfolio) {
   claim every kept in old @works { @has_as_good_as(kept) }
-  claim every work in other.works { not work.fits() or @has_as_good_as(work) }
+  claim every work in other.works { not work.is_valid() or @has_as_good_as(work) }
 
   for at, work in other.works {
     invariant every kept in old @works { @has_as_good_as(kept) }
-    invariant every past in other.works[..at] { not past.fits() or @has_as_good_as(past) }
+    invariant every past in other.works[..at] { not past.is_valid() or @has_as_good_as(past) }
 
-    if work.fits() { @offer(work) }
+    if work.is_valid() { @offer(work) }
   }
 }
 
 spec fn Portfolio.has_as_good_as(self, work: Work) -> Bool {
   any kept in @works {
     kept.level == work.level
-      and (kept.fits() or not work.fits())
+      and (kept.is_valid() or not work.is_valid())
       and not work.score.beats(kept.score)
   }
 }
@@ -115,7 +115,7 @@ pub fn Work.new(level: Level, round: Round) -> Work {
 
 // A save that was edited, or made by another version of the page, may not have a tile for each
 // cell, or the score that its tiles earn. The gallery keeps such a save, but passes over it.
-pub fn Work.fits(self) -> Bool { @border()?.wrong_count() == @score.wrong }
+pub fn Work.is_valid(self) -> Bool { @border()?.wrong_count() == @score.wrong }
 
 // Returns none unless there's one tile for each of the wall's cells.
 pub fn Work.border(self) -> Border? {

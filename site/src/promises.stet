@@ -6,7 +6,7 @@ import ./levels { Level }
 import ./mosaic { Design, Mosaic, Stencil }
 import ./portfolio { Portfolio, Work, read_portfolio }
 import ./round { Glued, Round }
-import ./row { depth_for, gaps_match_loose_tiles, is_flip, landing }
+import ./row { depth_for, gaps_match_loose_tiles, is_flip, landing_column }
 
 // A tile that sticks is as far in front of the hinge as it was behind it, in the same row.
 pub proof fn flips_mirror(before: Mosaic, sheet: Size, hinge: Size, row: Size, tile: Size) {
@@ -42,7 +42,7 @@ pub proof fn drawn_tiles_land_mirrored(
   prove 0 <= tile.depth + offcut < columns
   dealt_hinge = (hinge - offcut).floor_mod(columns)
   offcut_cancels(hinge, offcut, tile.depth + offcut, columns)
-  prove cell.column == landing(dealt_hinge, tile.depth + offcut, columns)
+  prove cell.column == landing_column(dealt_hinge, tile.depth + offcut, columns)
   prove is_flip(before.mosaic.rows[cell.row], after.mosaic.rows[cell.row], sheet, dealt_hinge)
   prove Cell { ..cell, laid: cell.laid else tile.color }.shows(after.mosaic)
   prove tile.is_on(after.mosaic, sheet, offcut) == (cell.laid is not none)
@@ -63,7 +63,7 @@ pub proof fn other_cells_are_untouched(before: Round, sheet: Size, hinge: Int, c
   dealt_hinge = (hinge - offcut).floor_mod(columns)
   prove cell.shows(before.mosaic)
   prove every depth in 0..columns {
-    landing(dealt_hinge, depth, columns) == (hinge + (depth - offcut)).floor_mod(columns)
+    landing_column(dealt_hinge, depth, columns) == (hinge + (depth - offcut)).floor_mod(columns)
   } by {
     offcut_cancels(hinge, offcut, depth, columns)
   }
@@ -73,7 +73,7 @@ pub proof fn other_cells_are_untouched(before: Round, sheet: Size, hinge: Int, c
       glued = Glued { row: cell.row, depth: depth - offcut, color: tile.color }
       before.tiles_on(sheet).has(glued)
         and not comes_down_on(glued, cell, hinge, columns)
-        and landing(dealt_hinge, depth, columns) != cell.column
+        and landing_column(dealt_hinge, depth, columns) != cell.column
     }
   }
 
@@ -85,7 +85,7 @@ pub proof fn other_cells_are_untouched(before: Round, sheet: Size, hinge: Int, c
 // one.
 proof fn offcut_cancels(hinge: Int, offcut: Size, depth: Size, columns: Size) {
   require depth < columns
-  claim landing((hinge - offcut).floor_mod(columns), depth, columns)
+  claim landing_column((hinge - offcut).floor_mod(columns), depth, columns)
     == (hinge + (depth - offcut)).floor_mod(columns)
 }
 
@@ -180,7 +180,7 @@ pub proof fn no_tile_is_stranded(mosaic: Mosaic, sheet: Size, index: Size, i: Si
 pub proof fn saved_border_keeps_mistakes(level: Level, round: Round, work: Work, shown: Border?) {
   require round.is_finished() and round.dealt.has_design(designs.design(level))
   require work == Work(level, round) and shown == work.border()
-  claim work.fits() and shown == round.border()
+  claim work.is_valid() and shown == round.border()
   claim work.score.wrong == round.mosaic.misplaced_count()
 
   finished = round.border()

@@ -12,9 +12,9 @@ pub data Glued { row: Int, depth: Int, color: Color }
 pub data Paper { offcut: Size, width: Size }
 
 // The cells that a flip filled, and how many tiles rode back on the paper.
-pub data Landing { stuck: List<Cell>, returned: Int }
+pub data FlipReport { stuck: List<Cell>, returned: Int }
 
-pub type Move = flipped(Landing) | peeled(tiles: Int)
+pub type Move = flipped(FlipReport) | peeled(tiles: Int)
 
 // A round's `mosaic` and `trimmed`, as they were before a flip.
 pub data Snapshot { mosaic: Mosaic, trimmed: Paper? = none }
@@ -139,7 +139,7 @@ pub fn Round.slap(edit self, hinge: Int) {
   }
 
   claim if old @in_hand is some(sheet) {
-    @last_move is some(:flipped(landing)) and landing.reports(old @mosaic, @mosaic, sheet)
+    @last_move is some(:flipped(report)) and report.is_true_of(old @mosaic, @mosaic, sheet)
   }
 
   // The tiles that stick are wet if a peel is left, and those that were wet set.
@@ -166,7 +166,7 @@ pub fn Round.slap(edit self, hinge: Int) {
   }
 
   @last_move =
-    :flipped(Landing { stuck: newly_filled(before, @mosaic), returned: @tiles_on(sheet).size })
+    :flipped(FlipReport { stuck: newly_filled(before, @mosaic), returned: @tiles_on(sheet).size })
 }
 
 // Brings the sheet back for another pass, or takes the next one if it's bare. One that comes back
@@ -178,7 +178,7 @@ pub fn Round.lift(edit self) {
   claim if @in_hand != old @in_hand {
     @trimmed is none
   } else if @in_hand is some(sheet) and @has_scraps() {
-    @trimmed is some(paper) and paper.fits(@mosaic, sheet)
+    @trimmed is some(paper) and paper.is_trimmed_to(@mosaic, sheet)
   } else {
     @trimmed == old @trimmed
   }
@@ -194,13 +194,13 @@ pub fn Round.lift(edit self) {
 
 // Whether the last move was a flip that stuck some tiles, and left others on the paper.
 pub fn Round.has_scraps(self) -> Bool {
-  @last_move is some(:flipped(landing)) and landing.stuck.size > 0 and landing.returned > 0
+  @last_move is some(:flipped(report)) and report.stuck.size > 0 and report.returned > 0
 }
 
 // The columns from a sheet's first tile to its last.
 fn paper_under(mosaic: Mosaic, sheet: Size) -> Paper {
   proved require mosaic.count_on(sheet) > 0
-  claim result.fits(mosaic, sheet)
+  claim result.is_trimmed_to(mosaic, sheet)
 
   tiles = glued_to(mosaic, sheet, 0)
   depths = tiles.map(tile => tile.depth)
@@ -257,7 +257,7 @@ pub fn Round.let_set(edit self) {
   @dry.mosaic = @mosaic
 }
 
-pub fn Landing.wrong_count(self) -> Int { @stuck.count(cell => cell.is_wrong()) }
+pub fn FlipReport.wrong_count(self) -> Int { @stuck.count(cell => cell.is_wrong()) }
 
 fn glued_to(mosaic: Mosaic, sheet: Size, offcut: Size) -> List<Glued> {
   claim every glued: Glued { result.has(glued) == glued.is_on(mosaic, sheet, offcut) }
@@ -296,7 +296,7 @@ pub spec fn Paper.holds(self, mosaic: Mosaic, sheet: Size) -> Bool {
 }
 
 // Whether it also has no blank column at either end.
-pub spec fn Paper.fits(self, mosaic: Mosaic, sheet: Size) -> Bool {
+pub spec fn Paper.is_trimmed_to(self, mosaic: Mosaic, sheet: Size) -> Bool {
   @holds(mosaic, sheet)
     and has_tile_at(mosaic, sheet, @offcut)
     and has_tile_at(mosaic, sheet, @offcut + @width - 1)
@@ -311,7 +311,7 @@ pub spec fn has_tile_at(mosaic: Mosaic, sheet: Size, wanted: Int) -> Bool {
 }
 
 // Whether this is a true account of a flip. Each of the sheet's tiles stuck or rode back.
-pub spec fn Landing.reports(self, before: Mosaic, after: Mosaic, sheet: Size) -> Bool {
+pub spec fn FlipReport.is_true_of(self, before: Mosaic, after: Mosaic, sheet: Size) -> Bool {
   @returned == after.count_on(sheet)
     and @stuck.size + @returned == before.count_on(sheet)
     and @wrong_count() == after.misplaced_count() - before.misplaced_count()

@@ -2,8 +2,8 @@ import ./samples { sample }
 
 // How many tiles stuck in the last flip, how many of those were wrong, and how many rode back.
 fn outcome(round: Round) -> (Int, Int, Int)? {
-  :flipped(landing) = try round.last_move else return none
-  (landing.stuck.size, landing.wrong_count(), landing.returned)
+  :flipped(report) = try round.last_move else return none
+  (report.stuck.size, report.wrong_count(), report.returned)
 }
 
 test "a bare sheet is changed for the next once it's lifted" {

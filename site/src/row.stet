@@ -23,7 +23,7 @@ pub type Row { pub readonly tiles: List<Tile> }
 
 // The column that a tile comes down on. Hinge h is the joint just before column h, so a tile that
 // rides over column h - 1 - depth lands on column h + depth.
-pub fn landing(hinge: Size, depth: Size, columns: Size) -> Size {
+pub fn landing_column(hinge: Size, depth: Size, columns: Size) -> Size {
   require hinge < columns and depth < columns
   claim result == (hinge + depth) % columns
 
@@ -33,7 +33,7 @@ pub fn landing(hinge: Size, depth: Size, columns: Size) -> Size {
 // The depth at which a tile has to ride, if it's to land on `column` from this hinge.
 pub fn depth_for(hinge: Size, column: Size, columns: Size) -> Size {
   require hinge < columns and column < columns
-  claim result < columns and landing(hinge, result, columns) == column
+  claim result < columns and landing_column(hinge, result, columns) == column
 
   if column >= hinge { column - hinge } else { columns - (hinge - column) }
 }
@@ -100,7 +100,7 @@ pub fn Row.flipped(self, sheet: Size, hinge: Size) -> Row {
 
 fn Row.place_after(self, place: Place, sheet: Size, hinge: Size) -> Place {
   if place is :paper(owner, depth) and owner == sheet {
-    column = landing(hinge, depth, @tiles.size)
+    column = landing_column(hinge, depth, @tiles.size)
     if @is_free(column) { return :wall(column) }
   }
 
@@ -113,8 +113,8 @@ pub spec fn is_flip(before: Row, after: Row, sheet: Size, hinge: Size) -> Bool {
   after.tiles.size == before.tiles.size and every i, tile in before.tiles {
     after.tiles[i].color == tile.color and match tile.place {
       :paper(owner, depth)
-        if owner == sheet and before.is_free(landing(hinge, depth, before.tiles.size)) =>
-          after.tiles[i].place == :wall(landing(hinge, depth, before.tiles.size))
+        if owner == sheet and before.is_free(landing_column(hinge, depth, before.tiles.size)) =>
+          after.tiles[i].place == :wall(landing_column(hinge, depth, before.tiles.size))
       else => after.tiles[i].place == tile.place
     }
   }
@@ -128,7 +128,7 @@ pub spec fn Row.is_on_course(self, hinges: [Size]) -> Bool {
       :wall(column) => column == home
       :paper(sheet, depth) => sheet < hinges.size
         and hinges[sheet] < @tiles.size
-        and landing(hinges[sheet], depth, @tiles.size) == home
+        and landing_column(hinges[sheet], depth, @tiles.size) == home
     }
   }
 }

@@ -1,10 +1,11 @@
 // What a player can count on when a sheet of scraps is trimmed, stated of the tiles and the width
-// that the page draws. Nothing here runs, and all of it is proved.
+// that the page draws. Each public function makes the round's own moves only so that its claims can
+// say what they did. The page never runs this, and all of it is proved.
 import ./mosaic { changes_are_counted, first_with_tiles_is_on_top }
 import ./round { Glued, Paper, Round, has_tile_at }
 
 // Until a flip ends, its paper is as wide as it was, and the tiles that ride back keep their spots.
-pub fn land(edit round: Round, sheet: Size, hinge: Int) {
+pub fn slap_keeps_the_paper(edit round: Round, sheet: Size, hinge: Int) {
   require round.in_hand == sheet
   claim round.width_of(sheet) == (old round).width_of(sheet)
   claim every tile in round.tiles_on(sheet) { (old round).tiles_on(sheet).has(tile) }
@@ -20,7 +21,7 @@ pub fn land(edit round: Round, sheet: Size, hinge: Int) {
 
 // After a flip that sticks some tiles and leaves others, the sheet has a tile against its leading
 // edge and one in its last column. After one that finds no room, it's just as it was.
-pub fn flip(edit round: Round, sheet: Size, hinge: Int) {
+pub fn only_scraps_are_trimmed(edit round: Round, sheet: Size, hinge: Int) {
   require round.in_hand == sheet and round.tiles_on(sheet).size > 0
   claim if 0 < round.tiles_on(sheet).size < (old round).tiles_on(sheet).size {
     round.tiles_on(sheet).any(tile => tile.depth == 0)
@@ -49,7 +50,7 @@ pub fn flip(edit round: Round, sheet: Size, hinge: Int) {
 
 // A lift never adds, loses or recolors a tile. It moves all of a sheet's tiles up by the same
 // number of columns, which it returns, and the sheet gets narrower by at least that many.
-pub fn lift(edit round: Round, sheet: Size) -> Int {
+pub fn trim_keeps_every_tile(edit round: Round, sheet: Size) -> Int {
   require round.tiles_on(sheet).size > 0
   claim round.tiles_on(sheet).size == (old round).tiles_on(sheet).size
   claim every tile in (old round).tiles_on(sheet) {
@@ -68,9 +69,9 @@ pub fn lift(edit round: Round, sheet: Size) -> Int {
   round.offcut_of(sheet) - landed.offcut_of(sheet)
 }
 
-// A paper that fits its tiles lies within the one that held them before.
+// A paper that's trimmed to its tiles lies within the one that held them before.
 proof fn stays_within(round: Round, sheet: Size, paper: Paper) {
-  require round.tiles_on(sheet).size > 0 and paper.fits(round.mosaic, sheet)
+  require round.tiles_on(sheet).size > 0 and paper.is_trimmed_to(round.mosaic, sheet)
 
   spec offcut = round.offcut_of(sheet)
   claim offcut <= paper.offcut and paper.offcut + paper.width <= offcut + round.width_of(sheet)
@@ -79,9 +80,11 @@ proof fn stays_within(round: Round, sheet: Size, paper: Paper) {
   tile_is_drawn(round, sheet, paper.offcut + paper.width - 1)  // The last column has one too.
 }
 
-// A paper that fits is drawn with a tile in its first column, and one in its last.
+// A trimmed paper is drawn with a tile in its first column, and one in its last.
 proof fn ends_are_drawn(round: Round, sheet: Size, paper: Paper) {
-  require round.in_hand == sheet and round.trimmed == paper and paper.fits(round.mosaic, sheet)
+  require round.in_hand == sheet
+    and round.trimmed == paper
+    and paper.is_trimmed_to(round.mosaic, sheet)
   claim round.tiles_on(sheet).any(tile => tile.depth == 0)
   claim round.tiles_on(sheet).any(tile => tile.depth == round.width_of(sheet) - 1)
 

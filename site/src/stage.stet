@@ -33,11 +33,11 @@ view Marks() {
       if game.marks_mistakes {
         <Crosses class="mistakes" ring={game.border.ring} cells={game.border.cells}/>
       }
-    } else if game.round.last_move is some(:flipped(landing)) {
+    } else if game.round.last_move is some(:flipped(report)) {
       <Flash
         key={game.round.flips}
         ring={game.border.ring}
-        stuck={landing.stuck}
+        stuck={report.stuck}
         wet={game.wet_cells}
       />
     }

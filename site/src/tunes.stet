@@ -1,5 +1,5 @@
 // What the game sounds like.
-import ./round { Landing }
+import ./round { FlipReport }
 
 // A note is struck and then dies away. Its times are in seconds, and its pitch is in hertz.
 pub data Note { pitch: F64, start: F64 = 0.0, length: F64, volume: F64 }
@@ -7,9 +7,9 @@ pub data Note { pitch: F64, start: F64 = 0.0, length: F64, volume: F64 }
 const chord = [523.25, 659.25, 783.99, 1046.5, 1318.5, 1568.0]
 
 // The paper thuds, and then each tile that stuck clinks if it's right, or clunks if it's wrong.
-pub fn slap(landing: Landing) -> List<Note> {
+pub fn slap(report: FlipReport) -> List<Note> {
   var notes: List<Note> = [Note { pitch: 110.0, length: 0.16, volume: 0.45 }]
-  for i, cell in landing.stuck {
+  for i, cell in report.stuck {
     start = 0.03 + 0.012 * F64(i)
     notes.push(
       if cell.is_wrong() {

@@ -1,17 +1,17 @@
 // The sentences that report how the game is going.
-import ./round { Landing }
+import ./round { FlipReport }
 import ./score { Score }
 
-pub fn describe_landing(landing: Landing) -> Text {
-  stuck = landing.stuck.size
-  wrong = landing.wrong_count()
+pub fn describe_flip(report: FlipReport) -> Text {
+  stuck = report.stuck.size
+  wrong = report.wrong_count()
   if stuck == 0 { return "No room there. The whole sheet rides back." }
 
   verdict = if wrong == 0 { "none wrong" } else { "{wrong} wrong" }
-  rest = match landing.returned {
+  rest = match report.returned {
     0 => ""
     1 => " 1 rides back."
-    else => " {landing.returned} ride back."
+    else => " {report.returned} ride back."
   }
 
   "{stuck.with_noun("tile", "tiles")} stuck, {verdict}.{rest}"

@@ -2,7 +2,7 @@ import ./border { Cell }
 
 test "a single tile is reported in the singular" {
   cell = Cell { row: 0, column: 0, wanted: :red, laid: :blue }
-  expect describe_landing(Landing { stuck: [cell], returned: 1 })
+  expect describe_flip(FlipReport { stuck: [cell], returned: 1 })
     == "1 tile stuck, 1 wrong. 1 rides back."
   expect describe_peel(1, 1) == "1 tile peeled off. 1 peel left."
 }
