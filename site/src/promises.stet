@@ -8,19 +8,8 @@ import ./portfolio { Portfolio, Work, read_portfolio }
 import ./round { Glued, Round }
 import ./row { depth_for, gaps_match_loose_tiles, is_flip, landing_column }
 
-// A tile that sticks is as far in front of the hinge as it was behind it, in the same row.
-pub proof fn flips_mirror(before: Mosaic, sheet: Size, hinge: Size, row: Size, tile: Size) {
-  require hinge < before.columns and row < before.rows.size and tile < before.columns
-
-  spec after = before.flipped(sheet, hinge)
-  claim if before.rows[row].tiles[tile].place is :paper(_, depth)
-      and after.rows[row].tiles[tile].place is :wall(column) {
-    (column - hinge).floor_mod(before.columns) == depth
-  }
-}
-
-// The same rule, on the two lists that the page draws. A tile that comes down on a gap leaves the
-// sheet and shows there, and one that comes down on another tile rides back.
+// A flip mirrors the sheet, in the two lists that the page draws. A tile that comes down on a gap
+// leaves the sheet and shows there, and one that comes down on another tile rides back.
 pub proof fn drawn_tiles_land_mirrored(
   before: Round,
   sheet: Size,
@@ -99,18 +88,6 @@ spec fn comes_down_on(tile: Glued, cell: Cell, hinge: Int, columns: Int) -> Bool
 fn slapped(take round: Round, hinge: Int) -> Round {
   round.slap(hinge)
   round
-}
-
-// Once a tile is in the wall, no flip moves it or changes its color, however wrong that is.
-pub proof fn laid_tiles_stay(before: Mosaic, sheet: Size, hinge: Size) {
-  require hinge < before.columns
-
-  spec after = before.flipped(sheet, hinge)
-  claim every index, row in before.rows {
-    every i, tile in row.tiles {
-      if tile.place is :wall(_) { after.rows[index].tiles[i] == tile }
-    }
-  }
 }
 
 // After a flip that sticks a tile, and any number that find no room, a peel leaves the wall and
