@@ -1,8 +1,8 @@
 .verdict { display: grid; gap: 0.5rem; padding-top: 0.75rem; border-top: 1px solid var(--rule); outline: none }
 .verdict h3 { margin: 0; font: 600 1.4rem/1.2 var(--font-heading) }
 .verdict p { margin: 0 }
-.buttons { display: flex; gap: 0.5rem; margin-top: 0.25rem }
-.buttons button { flex: 1; height: 3.25rem; font-size: 1.05rem }
+.onward { margin-top: 0.25rem }
+.onward button { flex: 1; font-size: 1.05rem }
 
 .stars, .stars span { display: inline-flex; gap: 0.1em }
 .stars :global(svg) { width: 1em; height: 1em; color: var(--faded); stroke-width: 1.25 }

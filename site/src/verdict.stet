@@ -32,7 +32,7 @@ pub view Verdict(score: Score) {
         "Mark the wrong tiles"
       </label>
     }
-    <div class="buttons">
+    <div class="buttons onward">
       <button on.click={game.begin(game.level)}>"Play again"</button>
       if game.level.next() is some(next) {
         <button class="primary" on.click={game.begin(next)}>"On to {next.title}"</button>
