@@ -1,8 +1,8 @@
 // Flipping a sheet into the wall, as a player sees it.
-import test_tabs { css, open_tab, role, wait }
+import test_tabs { becomes_true, css, open_tab, role, wait }
 import ./eyes { Seen, grid, ostia_design, shapes_in, shapes_of, wrong_at_ostia }
 import ./levels { Level }
-import ./player { Earplugs, flip_at, play_perfectly, reflected, right_hinge, tally, wall }
+import ./player { Earplugs, flip_at, play_perfectly, reflected, right_hinge, start, tally, wall }
 import ./sound { Speaker }
 
 with test_tabs, Speaker = Earplugs {}
@@ -83,4 +83,31 @@ test "every later wall can be made flawless from what's drawn" {
   expect tab.is_visible("Flawless!")
   hung = shapes_in(tab, ".choice-{level.name} .laid", rows: rows)
   expect hung.size == 12 * rows * rows and hung == shapes_in(tab, ".wall .laid", rows: rows)
+}
+
+// The example in README.md.
+test "a first game that only follows the pink outline is flawless" {
+  set_time_limit(120s)
+  tab = open_tab("/")
+  expect tab.texts(css("h2")) == ["Ostia"] and tally(tab) == [108, 0, 0]
+  start(tab)
+  for sheet in 0..4 {
+    gaps = grid(shapes_in(tab, ".wall .laid"))
+    expect becomes_true(20s, () => {
+      if tab.count(css(".guide")) == 0 { return false }
+      shapes_of(tab, css(".guide"), 'x', 4).all(cell => gaps[cell.row][cell.column] == '_')
+    })
+
+    tab.press("space")
+    wait(1s)
+    if sheet < 3 {
+      expect tab.texts(role(:status)) == ["27 tiles stuck, none wrong."]
+    }
+  }
+
+  expect tab.is_visible("Flawless!") and tab.count(css(".verdict .earned")) == 3
+  expect tab.texts(role(:status)) == ["All 108 tiles are right, in 4 flips."]
+  wait(1s)
+  tab.click("On to Knossos")
+  expect tab.texts(css("h2")) == ["Knossos"]
 }
